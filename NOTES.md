@@ -1,0 +1,17 @@
+# Notes
+
+## Open questions
+- SPEC.md says "a false discovery cutoff" and names no procedure. The package uses Benjamini and
+  Hochberg's, as R's `p.adjust(method = "BH")` does. A p-value exactly on its threshold passes.
+- SPEC.md describes only the two-sided test, but "unusually rich" is a one-sided question. The
+  package offers both, and the test is two-sided unless the caller asks otherwise.
+
+## Rules that must always hold
+1. A p-value is the exact fraction, however small it is. It's never 0, and never more than 1.
+2. A table that's exactly as likely as the observed one is always included, and one that's likelier,
+   however slightly, never is.
+3. Swapping rows or columns never changes the two-sided result.
+4. Whether a test passes the cutoff is decided from exact fractions, whatever digits are displayed.
+5. The ranking has every test once, smallest p-value first, and no test passes while one with a
+   smaller or equal p-value fails.
+6. The digits that are displayed are the exact fraction's, rounded once.

@@ -1,0 +1,3 @@
+// Fisher's exact test on two-by-two count tables, computed with long integers.
+
+pub module
