@@ -11,3 +11,16 @@ pub fn ratio(numerator: Int, denominator: Int) -> Probability {
 pub fn long_ratio(take numerator: Nat, take denominator: Nat) -> Probability {
   Probability.of_long(numerator, denominator) else panic("not a probability")
 }
+
+// The binomial coefficient, straight from its definition.
+pub fn plain_choose(n: Int, k: Int) -> Nat {
+  if k > n - k { return plain_choose(n, n - k) }
+  var above = nat(1), below = nat(1)
+  for i in 0..k {
+    above = above.mul(nat(n - i))
+    below = below.mul(nat(i + 1))
+  }
+
+  division = above.div_rem(below) else panic("a factorial isn't 0")
+  division.quotient
+}

@@ -10,6 +10,25 @@ pub fn Tally.zero() -> Tally { Tally { limbs: [] } }
 
 pub fn Tally.of(number: Nat) -> Tally { Tally { limbs: number.limbs } }
 
+// Returns the product of some numbers, none of which is 0.
+pub fn Tally.product_of(factors: [u64]) -> Tally {
+  var limbs = List<u64>()
+  limbs.reserve(factors.size + 1)
+  limbs.push(1)
+  for factor in factors {
+    var carry: u64 = 0
+    for edit limb in limbs {
+      product = plus(mul_wide(limb, factor), carry)
+      limb = product.low
+      carry = product.high
+    }
+
+    if carry != 0 { limbs.push(carry) }
+  }
+
+  Tally { limbs }
+}
+
 pub fn Tally.to_nat(self) -> Nat { Nat.from_limbs(@limbs) }
 
 pub fn Tally.exceeds(self, other: Tally) -> Bool {
