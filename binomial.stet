@@ -65,6 +65,8 @@ fn packed(factors: [u64]) -> List<u64> {
 }
 
 fn product(words: [u64]) -> Nat {
+  decreases words.size
+
   if words.size > words_in_a_run {
     half = words.size / 2
     return product(words[..half]).mul(product(words[half..]))

@@ -31,6 +31,11 @@ pub fn Probability.of(numerator: Int, denominator: Int) -> Probability? {
   Probability.of_long(Nat.from_u64(try u64.of(numerator)), Nat.from_u64(try u64.of(denominator)))
 }
 
+// Returns 1, the probability of what's certain.
+pub fn Probability.one() -> Probability {
+  Probability { numerator: Nat.from_u64(1), denominator: Nat.from_u64(1) }
+}
+
 // Whether one fraction is less than another, for use in claims.
 pub spec fn Probability.is_below(self, other: Probability) -> Bool {
   @numerator.value() * other.denominator.value() < other.numerator.value() * @denominator.value()

@@ -1,0 +1,76 @@
+import big { Nat }
+import ./helpers { nat, plain_choose, ratio }
+
+// The test as SPEC.md words it, with no shortcuts: count the arrangements behind every table with
+// the same margins, and add those that are no likelier than the observed one.
+fn plain_p_value(t: Table) -> (Nat, Nat) {
+  (top, left, right) = (t.a + t.b, t.a + t.c, t.b + t.d)
+  observed = plain_choose(left, t.a).mul(plain_choose(right, t.b))
+  var included = nat(0), all = nat(0)
+  for a in max(0, top - right)..=min(top, left) {
+    ways = plain_choose(left, a).mul(plain_choose(right, top - a))
+    all = all.add(ways)
+    if ways.compare(observed) <= 0 { included = included.add(ways) }
+  }
+
+  (included, all)
+}
+
+fn agrees_with_plain(t: Table) -> Bool {
+  (included, all) = plain_p_value(t)
+  p = t.p_value()
+  p.numerator.mul(all) == included.mul(p.denominator)
+}
+
+fn counts(a: Size, b: Size, c: Size, d: Size) -> Table { Table { a, b, c, d } }
+
+expect counts(3, 1, 1, 3).p_value().fraction() == "17/35"  // Fisher's lady tasting tea
+expect counts(0, 0, 0, 0).p_value().fraction() == "1/1"
+expect counts(5, 0, 9, 0).p_value().fraction() == "1/1"
+
+test "every small table agrees with the plain version" {
+  for a in 0..8 {
+    for b in 0..8 {
+      for c in 0..8 {
+        for d in 0..8 { expect agrees_with_plain(counts(a, b, c, d)) }
+      }
+    }
+  }
+}
+
+type Medium = Int where 0 <= it <= 60
+
+test "larger tables agree with the plain version" (a: Medium, b: Medium, c: Medium, d: Medium) {
+  expect agrees_with_plain(counts(a, b, c, d))
+}
+
+test "a short row beside a huge one agrees with it too" (a: Medium, b: Medium, c: Size, d: Size) {
+  expect agrees_with_plain(counts(a, b, c, d))
+}
+
+test "steps whose factors don't fit in a word" {
+  most = 1 << 56
+  expect agrees_with_plain(counts(120, 160, most, most))
+}
+
+test "a tie is included even where the margins aren't symmetric" {
+  // For a from 0 to 6, the arrangements are 210, 1764, 4410, 4200, 1575, 210 and 7.
+  expect counts(0, 6, 7, 4).p_value().compare(ratio(210 + 210 + 7, 12_376)) == 0
+  expect counts(5, 1, 2, 9).p_value().compare(ratio(210 + 210 + 7, 12_376)) == 0
+}
+
+test "a table that's likelier by 3 parts in 10^16 is left out" {
+  half = 1 << 55
+  likelier = counts(1, 4, half, half + 1)
+  observed = counts(4, 1, half - 3, half + 4)
+  expect agrees_with_plain(likelier) and agrees_with_plain(observed)
+
+  // They're about 12/32 and 7/32. A test with a tolerance gives 12/32 for both.
+  expect likelier.p_value().compare(ratio(11, 32)) > 0
+  expect observed.p_value().compare(ratio(8, 32)) < 0
+}
+
+test "the smallest probability isn't rounded to 0" {
+  p = counts(2000, 0, 0, 2000).p_value()
+  expect p.numerator.mul(plain_choose(4000, 2000)) == p.denominator.mul(nat(2))
+}

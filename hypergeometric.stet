@@ -1,0 +1,97 @@
+// Counts the arrangements behind the tables that share a set of margins.
+import big { Nat }
+import ./binomial { choose }
+import ./probability { Probability }
+import ./tally { Tally }
+
+// A table seen as a draw: of some marked and unmarked things, `drawn` were picked, and `hits` of
+// those were marked. `drawn` is the table's smallest margin. That keeps the numbers short, and it
+// means that there's a table with the same margins for every count of hits from 0 to `drawn`.
+pub data Draw { drawn: Int, marked: Int, unmarked: Int, hits: Int }
+  where 0 <= hits <= drawn and drawn <= marked and drawn <= unmarked
+
+// Returns the probability of a draw that's no likelier than this one.
+//
+// As the hits go up, the arrangements rise to a peak and then fall. So the likelier draws are one
+// run, which starts beside this draw, and the rest are the two tails on either side of that run.
+pub fn Draw.no_likelier(self) -> Probability {
+  draw = if @is_rising() { self } else { @mirrored() }
+  if not draw.is_rising() { return Probability.one() }
+
+  observed = Walk.from(draw)
+  all = draw.all_arrangements()
+  var likelier = copy observed
+  likelier.step()
+  share(without(all, likelier.sum_while(ways => ways.exceeds(observed.ways))), all)
+}
+
+// The same table with marked and unmarked exchanged, so that more hits there are fewer here.
+fn Draw.mirrored(self) -> Draw {
+  Draw { drawn: @drawn, marked: @unmarked, unmarked: @marked, hits: @drawn - @hits }
+}
+
+// The arrangements behind all the tables with these margins.
+fn Draw.all_arrangements(self) -> Nat { choose(@marked + @unmarked, @drawn) }
+
+// One more hit multiplies the arrangements by `marked_left * misses`, and divides them by
+// `next_hits * next_unmarked_left`.
+data Step { marked_left: Int, misses: Int, next_hits: Int, next_unmarked_left: Int }
+
+fn Draw.next_step(self) -> Step {
+  misses = @drawn - @hits
+  Step {
+    marked_left: @marked - @hits,
+    misses,
+    next_hits: @hits + 1,
+    next_unmarked_left: @unmarked - misses + 1,
+  }
+}
+
+// Whether a draw with one more hit is likelier than this one.
+fn Draw.is_rising(self) -> Bool {
+  step = @next_step()
+  i128(step.marked_left) * step.misses > i128(step.next_hits) * step.next_unmarked_left
+}
+
+// A draw, and the number of arrangements that give it.
+type Walk { draw: Draw, ways: Tally }
+
+fn Walk.from(draw: Draw) -> Walk {
+  ways = choose(draw.marked, draw.hits).mul(choose(draw.unmarked, draw.drawn - draw.hits))
+  Walk { draw, ways: Tally.of(ways) }
+}
+
+// Moves to the draw with one more hit.
+fn Walk.step(edit self) {
+  step = @draw.next_step()
+  if step.marked_left.checked_mul(step.misses) is some(times)
+      and step.next_hits.checked_mul(step.next_unmarked_left) is some(over) {
+    @ways.scale(u64(times), u64(over))
+  } else {
+    // Each half is exact by itself, since it takes one binomial coefficient to its neighbor.
+    @ways.scale(u64(step.marked_left), u64(step.next_hits))
+    @ways.scale(u64(step.misses), u64(step.next_unmarked_left))
+  }
+
+  @draw.hits += 1
+}
+
+// Adds up the arrangements of this draw and those with more hits, up to the first that's refused.
+fn Walk.sum_while(take self, accepts: fn(Tally) -> Bool) -> Nat {
+  var sum = Tally.zero()
+  while accepts(@ways) {
+    sum.add(@ways)
+    if @draw.hits == @draw.drawn { break }
+    @step()
+  }
+
+  sum.to_nat()
+}
+
+fn without(all: Nat, part: Nat) -> Nat {
+  all.checked_sub(part) else panic("some of the tables outnumber all of them")
+}
+
+fn share(take part: Nat, take all: Nat) -> Probability {
+  Probability.of_long(part, all) else panic("some of the tables outnumber all of them")
+}
