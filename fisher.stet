@@ -11,30 +11,38 @@ pub type Probability = probability.Probability
 // A table of counts, whose top row is `a b` and whose bottom row is `c d`.
 pub data Table { a: Size, b: Size, c: Size, d: Size }
 
-// Returns the probability of a table that has the same margins and is no likelier than this one.
-pub fn Table.p_value(self) -> Probability { @as_draw(@smallest_corner()).no_likelier() }
+// Which of the tables with the same margins count toward a p-value.
+// - `two_sided`: those that are no likelier than the observed table.
+// - `greater`: those whose `a` is at least the observed one. This tests for enrichment.
+// - `less`: those whose `a` is at most the observed one. This tests for depletion.
+pub type Alternative = two_sided | greater | less
+
+// Returns the exact p-value of Fisher's test. The time depends mostly on the smallest of the four
+// margins, and at worst grows with its square.
+pub fn Table.p_value(self, alternative: Alternative = :two_sided) -> Probability {
+  // The work is done on the cell where the smaller row meets the smaller column. Ties go by the
+  // count and not the position, so a two-sided test does the same work however a table is turned.
+  diagonal = least(corner(@a, @b, @c), corner(@d, @b, @c))
+  off_diagonal = least(corner(@b, @a, @d), corner(@c, @a, @d))
+  (drawn, marked, hits) = least(diagonal, off_diagonal)
+  draw = Draw { drawn, marked, unmarked: @a + @b + @c + @d - marked, hits }
+
+  // With the margins fixed, `d` goes up when `a` does, and `b` and `c` go down.
+  hits_follow_a = diagonal <= off_diagonal
+  match alternative {
+    :two_sided => draw.no_likelier()
+    :greater => if hits_follow_a { draw.at_least() } else { draw.at_most() }
+    :less => if hits_follow_a { draw.at_most() } else { draw.at_least() }
+  }
+}
 
 // A cell, as the smaller of its two margins, the larger one and its count.
 type Corner = (Int, Int, Int)
 
-fn corner(count: Size, beside: Size, under: Size) -> Corner {
-  (count + min(beside, under), count + max(beside, under), count)
-}
-
-// The cell where the smaller row meets the smaller column. Ties go by the count and never by the
-// position, so however a table is turned, the test does the very same work.
-fn Table.smallest_corner(self) -> Corner {
-  least(
-    least(corner(@a, @b, @c), corner(@d, @b, @c)),
-    least(corner(@b, @a, @d), corner(@c, @a, @d)),
-  )
+fn corner(count: Size, neighbor: Size, other_neighbor: Size) -> Corner {
+  (count + min(neighbor, other_neighbor), count + max(neighbor, other_neighbor), count)
 }
 
 fn least(x: Corner, y: Corner) -> Corner {
   if x <= y { x } else { y }
-}
-
-fn Table.as_draw(self, smallest: Corner) -> Draw {
-  (drawn, marked, hits) = smallest
-  Draw { drawn, marked, unmarked: @a + @b + @c + @d - marked, hits }
 }

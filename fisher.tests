@@ -3,28 +3,38 @@ import ./helpers { nat, plain_choose, ratio }
 
 // The test as SPEC.md words it, with no shortcuts: count the arrangements behind every table with
 // the same margins, and add those that are no likelier than the observed one.
-fn plain_p_value(t: Table) -> (Nat, Nat) {
+fn plain_p_value(t: Table, alternative: Alternative) -> (Nat, Nat) {
   (top, left, right) = (t.a + t.b, t.a + t.c, t.b + t.d)
   observed = plain_choose(left, t.a).mul(plain_choose(right, t.b))
   var included = nat(0), all = nat(0)
   for a in max(0, top - right)..=min(top, left) {
     ways = plain_choose(left, a).mul(plain_choose(right, top - a))
     all = all.add(ways)
-    if ways.compare(observed) <= 0 { included = included.add(ways) }
+    is_included = match alternative {
+      :two_sided => ways.compare(observed) <= 0
+      :greater => a >= t.a
+      :less => a <= t.a
+    }
+
+    if is_included { included = included.add(ways) }
   }
 
   (included, all)
 }
 
 fn agrees_with_plain(t: Table) -> Bool {
-  (included, all) = plain_p_value(t)
-  p = t.p_value()
-  p.numerator.mul(all) == included.mul(p.denominator)
+  Alternative.all.all(alternative => {
+    (included, all) = plain_p_value(t, alternative)
+    p = t.p_value(alternative)
+    p.numerator.mul(all) == included.mul(p.denominator)
+  })
 }
 
 fn counts(a: Size, b: Size, c: Size, d: Size) -> Table { Table { a, b, c, d } }
 
 expect counts(3, 1, 1, 3).p_value().fraction() == "17/35"  // Fisher's lady tasting tea
+expect counts(3, 1, 1, 3).p_value(:greater).fraction() == "17/70"
+expect counts(3, 1, 1, 3).p_value(:less).fraction() == "69/70"
 expect counts(0, 0, 0, 0).p_value().fraction() == "1/1"
 expect counts(5, 0, 9, 0).p_value().fraction() == "1/1"
 

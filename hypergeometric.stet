@@ -25,6 +25,20 @@ pub fn Draw.no_likelier(self) -> Probability {
   share(without(all, likelier.sum_while(ways => ways.exceeds(observed.ways))), all)
 }
 
+// Returns the probability of a draw with at least this many hits.
+pub fn Draw.at_least(self) -> Probability {
+  if @hits == 0 { return Probability.one() }
+
+  // Only the side that has fewer tables is walked.
+  all = @all_arrangements()
+  if @drawn - @hits < @hits { return share(Walk.from(self).sum_while(_ => true), all) }
+  fewer = Draw { ..self, hits: @hits - 1 }.mirrored()
+  share(without(all, Walk.from(fewer).sum_while(_ => true)), all)
+}
+
+// Returns the probability of a draw with at most this many hits.
+pub fn Draw.at_most(self) -> Probability { @mirrored().at_least() }
+
 // The same table with marked and unmarked exchanged, so that more hits there are fewer here.
 fn Draw.mirrored(self) -> Draw {
   Draw { drawn: @drawn, marked: @unmarked, unmarked: @marked, hits: @drawn - @hits }
