@@ -8,6 +8,9 @@ import ./probability
 // An exact fraction from 0 to 1, such as a p-value or a cutoff.
 pub type Probability = probability.Probability
 
+// How many significant digits to show, which is at least 1.
+pub type Digits = probability.Digits
+
 // A table of counts, whose top row is `a b` and whose bottom row is `c d`.
 pub data Table { a: Size, b: Size, c: Size, d: Size }
 

@@ -1,4 +1,6 @@
 // Probabilities as exact fractions of long integers.
+part decimals
+
 import big { Nat }
 
 // A number from 0 to 1. It isn't kept in lowest terms, since reducing it can take longer than the
