@@ -11,6 +11,9 @@ pub type Probability = probability.Probability
 // How many significant digits to show, which is at least 1.
 pub type Digits = probability.Digits
 
+// Why `Probability.parse` refused a text.
+pub type ParseError = probability.ParseError
+
 // A table of counts, whose top row is `a b` and whose bottom row is `c d`.
 pub data Table { a: Size, b: Size, c: Size, d: Size }
 

@@ -1,5 +1,5 @@
 // Probabilities as exact fractions of long integers.
-part decimals
+part decimals, parsing
 
 import big { Nat }
 

@@ -75,3 +75,60 @@ test "a digit 500 places down breaks a tie" {
 }
 
 expect "{ratio(17, 35)}" == "4.85714e-1"
+
+test "a cutoff is read exactly, however it's written" {
+  text = each("0.05", ".05", "0.0500", "5e-2", "5.E-02", "0.005e+1", "0.0005e2", "1/20", "05/100")
+  expect Probability.parse(text).fraction() == "1/20"
+}
+
+expect Probability.parse("0").fraction() == "0/1"
+expect Probability.parse("1.000").fraction() == "1/1"
+
+test "text that isn't a number is refused" {
+  text = each(
+    "",
+    ".",
+    "e-2",
+    "5e",
+    "5e-",
+    "5e-+2",
+    "0,05",
+    "0.0.5",
+    " 0.05",
+    "-0.05",
+    "5%",
+    "1/",
+    "0.5/2",
+    "1/2/3",
+    "nan",
+  )
+  expect Probability.parse(text) fails :malformed
+}
+
+test "a number that isn't from 0 to 1 is refused" {
+  expect Probability.parse(
+    each("5", "1.00000000000000000001", "1e1", "3/2", "0/0")
+  ) fails :out_of_range
+}
+
+test "the caller can raise the limit on length" {
+  expect Probability.parse("1e-5000").scientific(1) == "1e-5000"
+  expect Probability.parse(each("1e-5001", "1e5001", "1e-99999999999999999999")) fails :too_long(
+    5000
+  )
+  expect Probability.parse("0.0001", max_digits: 4) fails :too_long(4)
+  expect Probability.parse("1e-5001", max_digits: 6000).scientific(1) == "1e-5001"
+}
+
+test "what's written reads back, within half of its last digit" (a: u32, b: u32, places: u8) {
+  p = Probability.of(min(a, b), max(a, b)) else return
+  expect Probability.parse(p.fraction()).compare(p) == 0
+  for text in [p.decimal(places), p.scientific(Int(places) + 1)] {
+    // Parsing leaves the fraction unreduced, so the last digit is worth 1 / shown.denominator.
+    shown = Probability.parse(text)
+    error = shown.numerator.mul(p.denominator)
+      .to_integer()
+      .sub(p.numerator.mul(shown.denominator).to_integer())
+    expect error.magnitude.mul(nat(2)).compare(p.denominator) <= 0
+  }
+}
