@@ -12,7 +12,7 @@ pub Probability is Shown {
 // Returns the probability with this many digits after the point, such as "0.4857". It's rounded to
 // the nearest, and a tie goes to the even digit. A tiny one rounds to zeros, so see `scientific`.
 pub fn Probability.decimal(self, places: Size) -> Text {
-  digits = rounded(@numerator.mul(power_of_ten(places)), @denominator)
+  digits = rounded(@numerator.mul(power_of_ten(places)), copy @denominator)
   with_point(digits.pad_start(places + 1, '0'))
 }
 
@@ -31,7 +31,7 @@ pub fn Probability.scientific(self, significant: Digits) -> Text {
   }
 
   // Rounding 9.99 up makes one digit too many, which goes into the exponent.
-  digits = rounded(shifted.mul(power_of_ten(significant - 1)), @denominator)
+  digits = rounded(shifted.mul(power_of_ten(significant - 1)), copy @denominator)
   "{with_point(digits[..significant])}e{digits.size - significant - shift}"
 }
 

@@ -4,6 +4,7 @@ pub module
 
 import ./hypergeometric { Draw }
 import ./probability
+import ./ranking
 
 // An exact fraction from 0 to 1, such as a p-value or a cutoff.
 pub type Probability = probability.Probability
@@ -13,6 +14,9 @@ pub type Digits = probability.Digits
 
 // Why `Probability.parse` refused a text.
 pub type ParseError = probability.ParseError
+
+// One test's place in a ranking, and whether it passes the cutoff.
+pub type Ranked = ranking.Ranked
 
 // A table of counts, whose top row is `a b` and whose bottom row is `c d`.
 pub data Table { a: Size, b: Size, c: Size, d: Size }
@@ -40,6 +44,13 @@ pub fn Table.p_value(self, alternative: Alternative = :two_sided) -> Probability
     :greater => if hits_follow_a { draw.at_least() } else { draw.at_most() }
     :less => if hits_follow_a { draw.at_most() } else { draw.at_least() }
   }
+}
+
+// Ranks tests by their p-values, smallest first, and marks those that pass Benjamini and Hochberg's
+// procedure with `cutoff` as the false discovery rate. Give it every test that was run, since the
+// thresholds depend on how many there were. Ties stay in the order given.
+pub fn rank(p_values: [Probability], cutoff: Probability) -> List<Ranked> {
+  ranking.rank(p_values, cutoff)
 }
 
 // A cell, as the smaller of its two margins, the larger one and its count.

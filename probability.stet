@@ -60,3 +60,8 @@ fn quotient(dividend: Nat, divisor: Nat) -> Nat {
   division = dividend.div_rem(divisor) else panic("a divisor is never 0 here")
   division.quotient
 }
+
+// If `a` is below `c`, then any `b` is above `a` or below `c`.
+pub proof fn order_is_transitive(a: Probability, b: Probability, c: Probability) {
+  claim not a.is_below(c) or a.is_below(b) or b.is_below(c)
+}

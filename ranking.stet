@@ -1,0 +1,109 @@
+// Ranks many tests, and applies Benjamini and Hochberg's false discovery cutoff.
+import big { Nat }
+import ./probability { Probability }
+
+// One test's place in a ranking.
+pub data Ranked {
+  // Its position in the list that was given, from 0.
+  index: Size,
+  // 1 for the smallest p-value. Equal p-values share a rank, as in 1, 2, 2, 4.
+  rank: Size,
+  p_value: Probability,
+  passes: Bool,
+}
+
+// Benjamini and Hochberg's threshold: p <= place / tests * cutoff, where places count from 1.
+pub spec fn meets_threshold(p: Probability, place: Int, tests: Int, cutoff: Probability) -> Bool {
+  p.numerator.value() * cutoff.denominator.value() * tests
+    <= cutoff.numerator.value() * p.denominator.value() * place
+}
+
+// Every test is there once, with its own p-value, and the smallest come first.
+pub spec fn is_ranking_of(rows: [Ranked], p_values: [Probability]) -> Bool {
+  rows.size == p_values.size and every i in 0..rows.size {
+    rows[i].index < p_values.size
+      and identical(rows[i].p_value, p_values[rows[i].index])
+      and every j in 0..i {
+        rows[j].index != rows[i].index and not rows[i].p_value.is_below(rows[j].p_value)
+      }
+  }
+}
+
+pub fn rank(p_values: [Probability], cutoff: Probability) -> List<Ranked> {
+  spec tests = p_values.size
+
+  claim is_ranking_of(result, p_values)
+
+  // A test passes exactly when it, or one after it, meets its threshold.
+  claim every i in 0..tests {
+    result[i].passes
+      == any j in i..tests { meets_threshold(result[j].p_value, j + 1, tests, cutoff) }
+  }
+
+  var rows = in_order(p_values)
+  passing = passing_count(rows, cutoff)
+  for at, edit row in rows { row.passes = at < passing }
+  rows
+}
+
+// Sorts and numbers the tests. Ties stay in the order given.
+fn in_order(p_values: [Probability]) -> List<Ranked> {
+  claim is_ranking_of(result, p_values)
+
+  var order = List<Size>.filled_by(p_values.size, index => index)
+  spec unsorted = order
+  order.sort_with((a, b) => p_values[a].compare(p_values[b]) < 0)
+  proof permutation_distinct(order, unsorted, index => index)
+
+  var rows = List<Ranked>()
+  for at, index in order {
+    invariant rows.size == at
+    invariant every i in 0..at {
+      rows[i].index == order[i] and identical(rows[i].p_value, p_values[order[i]])
+    }
+
+    invariant every i in 0..at {
+      every j in 0..i { not rows[i].p_value.is_below(rows[j].p_value) }
+    }
+
+    p_value = p_values[index]
+    var shared_rank = at + 1
+    if rows.last() is some(previous) {
+      // Finding ties checks the sort at no extra cost. The prover can't rely on the sort's own
+      // claim, since a comparison of long integers could run out of memory.
+      versus = p_value.compare(previous.p_value)
+      if versus < 0 { panic("the sort left two p-values out of order") }
+      if versus == 0 { shared_rank = previous.rank }
+      prove every row in rows { not p_value.is_below(row.p_value) } by {
+        probability.order_is_transitive(p_value, previous.p_value, row.p_value)
+      }
+    }
+
+    rows.push(Ranked { index, rank: shared_rank, p_value, passes: false })
+  }
+
+  rows
+}
+
+// Returns the last place whose test meets its threshold, or 0 if there's none.
+fn passing_count(rows: [Ranked], cutoff: Probability) -> Size {
+  claim result <= rows.size
+  claim result == 0 or meets_threshold(rows[result - 1].p_value, result, rows.size, cutoff)
+  claim every at in result..rows.size {
+    not meets_threshold(rows[at].p_value, at + 1, rows.size, cutoff)
+  }
+
+  for at in reverse 0..rows.size {
+    if is_within_threshold(rows[at].p_value, at + 1, rows.size, cutoff) { return at + 1 }
+  }
+
+  0
+}
+
+fn is_within_threshold(p: Probability, place: Size, tests: Size, cutoff: Probability) -> Bool {
+  claim result == meets_threshold(p, place, tests, cutoff)
+
+  left = p.numerator.mul(cutoff.denominator.mul(Nat.from_u64(u64(tests))))
+  right = p.denominator.mul(cutoff.numerator.mul(Nat.from_u64(u64(place))))
+  left.compare(right) <= 0
+}

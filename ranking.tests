@@ -1,0 +1,46 @@
+import ./helpers { long_ratio, nat, ratio }
+
+fn passing_indexes(p_values: [Probability], cutoff: Probability) -> List<Size> {
+  rank(p_values, cutoff).filter(row => row.passes).map(row => row.index)
+}
+
+expect rank([], ratio(1, 20)).is_empty()
+
+test "the example in Benjamini and Hochberg's paper has four discoveries" {
+  published = [1, 4, 19, 95, 201, 278, 298, 344, 459, 3240, 4262, 5719, 6528, 7590, 10_000]
+  expect passing_indexes(published.map(n => ratio(n, 10_000)), ratio(1, 20)) == [0, 1, 2, 3]
+}
+
+test "a test that misses its own threshold passes if a later one meets its own" {
+  expect passing_indexes([ratio(5, 100), ratio(4, 100)], ratio(1, 20)) == [1, 0]
+}
+
+test "equal p-values share a rank, and stay in the order given" {
+  rows = rank([ratio(1, 2), ratio(2, 6), ratio(1, 9), ratio(1, 3)], ratio(1, 20))
+  expect rows.map(row => (row.index, row.rank)) == [(2, 1), (1, 2), (3, 2), (0, 4)]
+}
+
+test "a p-value on its threshold passes, and one that only displays the same doesn't" {
+  long = nat(10).pow(400)
+  just_above = long_ratio(long.add(nat(1)), long.mul(nat(60)))
+  expect just_above.decimal(300) == ratio(1, 60).decimal(300)
+  expect passing_indexes([ratio(1, 1), ratio(1, 60), ratio(1, 2)], ratio(1, 20)) == [1]
+  expect passing_indexes([ratio(1, 1), just_above, ratio(1, 2)], ratio(1, 20)).is_empty()
+}
+
+// With so few values, there are often ties, and p-values that are exactly on a threshold.
+type Twelfths = Int where 0 <= it <= 12
+
+test "a ranking agrees with one that counts" (twelfths: List<Twelfths>, cutoff: Twelfths) {
+  // Equal p-values are written as different fractions.
+  p_values = List.filled_by(twelfths.size, i => ratio(twelfths[i] * (i + 1), 12 * (i + 1)))
+  rows = rank(p_values, ratio(cutoff, 12))
+  expect rows.map(row => (twelfths[row.index], row.index)).is_sorted()
+  expect Set.of(rows.map(row => row.index)).size == twelfths.size
+  for row in rows {
+    own = twelfths[row.index]
+    expect row.rank == 1 + twelfths.count(n => n < own)
+    expect row.passes
+      == twelfths.any(n => n >= own and n * twelfths.size <= twelfths.count(m => m <= n) * cutoff)
+  }
+}
