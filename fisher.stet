@@ -2,6 +2,7 @@
 
 pub module
 
+import parallel
 import ./hypergeometric { Draw }
 import ./probability
 import ./ranking
@@ -20,6 +21,41 @@ pub type Ranked = ranking.Ranked
 
 // A table of counts, whose top row is `a b` and whose bottom row is `c d`.
 pub data Table { a: Size, b: Size, c: Size, d: Size }
+
+// No gene list could give these counts.
+pub data ImpossibleCounts { overlap: Int, list: Int, category: Int, universe: Int }
+
+pub ImpossibleCounts is Shown {
+  fn text(self) -> Text {
+    "a list of {@list} and a category of {@category} can't share {@overlap} of {@universe} genes"
+  }
+}
+
+// Makes the table for a list of genes and a category, from their sizes, the number of genes that
+// they share and the number that were studied. The top row is the list, and the left column is the
+// category, so `a` is the overlap.
+pub fn Table.of_overlap(overlap: Int, list: Int, category: Int, universe: Int) -> Table
+    fails ImpossibleCounts {
+  claim succeeds
+    == (0 <= overlap <= min(list, category) and list + category - overlap <= universe <= 1 << 56)
+  claim if succeeds {
+    result.a == overlap
+      and result.a + result.b == list
+      and result.a + result.c == category
+      and result.a + result.b + result.c + result.d == universe
+  }
+
+  is_possible = 0 <= overlap <= min(list, category)
+    and Size.of(universe) is not none
+    and i128(list) + category - overlap <= universe
+  if not is_possible { fail ImpossibleCounts { overlap, list, category, universe } }
+  Table {
+    a: overlap,
+    b: list - overlap,
+    c: category - overlap,
+    d: universe - list - category + overlap,
+  }
+}
 
 // Which of the tables with the same margins count toward a p-value.
 // - `two_sided`: those that are no likelier than the observed table.
@@ -46,11 +82,16 @@ pub fn Table.p_value(self, alternative: Alternative = :two_sided) -> Probability
   }
 }
 
+// Returns each table's p-value, in the same order. The tables are shared among the cores.
+pub fn p_values(tables: [Table], alternative: Alternative = :two_sided) -> List<Probability> {
+  parallel.map(tables, counts => counts.p_value(alternative))
+}
+
 // Ranks tests by their p-values, smallest first, and marks those that pass Benjamini and Hochberg's
 // procedure with `cutoff` as the false discovery rate. Give it every test that was run, since the
 // thresholds depend on how many there were. Ties stay in the order given.
-pub fn rank(p_values: [Probability], cutoff: Probability) -> List<Ranked> {
-  ranking.rank(p_values, cutoff)
+pub fn rank(tests: [Probability], cutoff: Probability) -> List<Ranked> {
+  ranking.rank(tests, cutoff)
 }
 
 // A cell, as the smaller of its two margins, the larger one and its count.

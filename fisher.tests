@@ -84,3 +84,24 @@ test "the smallest probability isn't rounded to 0" {
   p = counts(2000, 0, 0, 2000).p_value()
   expect p.numerator.mul(plain_choose(4000, 2000)) == p.denominator.mul(nat(2))
 }
+
+expect Table.of_overlap(12, 300, 40, 20_000) == counts(12, 288, 28, 19_672)
+
+test "counts that no gene list could give are refused" {
+  (overlap, list, category, universe) = each(
+    (-1, 5, 5, 20),
+    (6, 5, 9, 20),
+    (6, 9, 5, 20),
+    (1, 11, 11, 20),
+    (0, 0, 0, -1),
+    (0, Int.max_value(), Int.max_value(), Int.max_value()),
+  )
+
+  expect Table.of_overlap(overlap, list, category, universe) fails ImpossibleCounts { .. }
+}
+
+test "a batch gives each table's own p-value" {
+  tables = [counts(3, 1, 1, 3), counts(0, 6, 7, 4)]
+  expect p_values(tables).map(p => p.fraction()) == ["17/35", "61/1768"]
+  expect p_values(tables, :greater).map(p => p.fraction()) == ["17/70", "1/1"]
+}
