@@ -1,12 +1,23 @@
 // Probabilities as exact fractions of long integers.
 part decimals, parsing
 
-import big { Nat }
+import big { Nat, power }
 
 // A number from 0 to 1. It isn't kept in lowest terms, since reducing it can take longer than the
 // test that found it. So compare two of them with `compare`.
-pub type Probability { pub readonly numerator: Nat, pub readonly denominator: Nat }
+pub type Probability {
+  pub readonly numerator: Nat,
+  pub readonly denominator: Nat,
+  // The fraction's first `places` binary places, as a whole number. These settle most comparisons.
+  leading: u64,
+  places: Size,
+}
   claim 0 < @denominator.value() and @numerator.value() <= @denominator.value()
+  claim @leading == @truncated(@places)
+
+spec fn Probability.truncated(self, places: Int) -> Int {
+  @numerator.value() * power(2, places) / @denominator.value()
+}
 
 // Returns numerator / denominator, or none if that isn't a number from 0 to 1.
 pub fn Probability.of_long(take numerator: Nat, take denominator: Nat) -> Probability? {
@@ -19,7 +30,11 @@ pub fn Probability.of_long(take numerator: Nat, take denominator: Nat) -> Probab
   }
 
   if denominator.is_zero() or numerator.compare(denominator) > 0 { return none }
-  Probability { numerator, denominator }
+
+  // This many places give 63 or 64 significant bits, however small the fraction is.
+  places = 63 + denominator.bit_length() - numerator.bit_length()
+  leading = quotient(numerator.shl(places), denominator).to_u64() else panic("over 64 leading bits")
+  Probability { numerator, denominator, leading, places }
 }
 
 // Returns numerator / denominator, or none unless 0 <= numerator <= denominator and 0 <
@@ -35,7 +50,7 @@ pub fn Probability.of(numerator: Int, denominator: Int) -> Probability? {
 
 // Returns 1, the probability of what's certain.
 pub fn Probability.one() -> Probability {
-  Probability { numerator: Nat.from_u64(1), denominator: Nat.from_u64(1) }
+  Probability { numerator: Nat.from_u64(1), denominator: Nat.from_u64(1), leading: 1, places: 0 }
 }
 
 // Whether one fraction is less than another, for use in claims.
@@ -47,7 +62,31 @@ pub spec fn Probability.is_below(self, other: Probability) -> Bool {
 pub fn Probability.compare(self, other: Probability) -> Int {
   claim result == if @is_below(other) { -1 } else if other.is_below(self) { 1 } else { 0 }
 
+  places = min(@places, other.places)
+  mine = @leading_to(places)
+  theirs = other.leading_to(places)
+  if mine != theirs {
+    proof truncation_keeps_order(self, other, places)
+    proof truncation_keeps_order(other, self, places)
+    return if mine < theirs { -1 } else { 1 }
+  }
+
+  // Most ties are between tables that have the same margins, and so the same denominator.
+  if @denominator.compare(other.denominator) == 0 { return @numerator.compare(other.numerator) }
   @numerator.mul(other.denominator).compare(other.numerator.mul(@denominator))
+}
+
+// Returns `leading`, cut down to fewer places.
+fn Probability.leading_to(self, places: Size) -> u64 {
+  require places <= @places
+
+  claim result == @truncated(places)
+
+  dropped = @places - places
+  proof truncating_twice(@numerator.value(), @denominator.value(), places, dropped)
+  proof big.power_of_two_is_shift(min(dropped, 64))
+  proof big.power_of_two_is_monotonic(min(dropped, 64), dropped)
+  if dropped < 64 { @leading >> dropped } else { 0 }
 }
 
 // Returns the fraction in lowest terms, such as "17/35". Certainty is "1/1".
@@ -57,6 +96,8 @@ pub fn Probability.fraction(self) -> Text {
 }
 
 fn quotient(dividend: Nat, divisor: Nat) -> Nat {
+  claim result.value() == dividend.value() / divisor.value()
+
   division = dividend.div_rem(divisor) else panic("a divisor is never 0 here")
   division.quotient
 }
@@ -64,4 +105,39 @@ fn quotient(dividend: Nat, divisor: Nat) -> Nat {
 // If `a` is below `c`, then any `b` is above `a` or below `c`.
 pub proof fn order_is_transitive(a: Probability, b: Probability, c: Probability) {
   claim not a.is_below(c) or a.is_below(b) or b.is_below(c)
+}
+
+proof fn truncation_keeps_order(a: Probability, b: Probability, places: Int) {
+  claim if a.truncated(places) < b.truncated(places) { a.is_below(b) }
+
+  spec unit = power(2, places)
+  spec between = b.truncated(places)
+  big.at_most_quotient(between, a.numerator.value() * unit, a.denominator.value())
+  big.at_most_quotient(between, b.numerator.value() * unit, b.denominator.value())
+  order_across(
+    a.numerator.value(),
+    a.denominator.value(),
+    between,
+    unit,
+    b.numerator.value(),
+    b.denominator.value(),
+  )
+}
+
+// If a/b < c/d <= e/f, then a/b < e/f.
+proof fn order_across(a: Int, b: Int, c: Int, d: Int, e: Int, f: Int) {
+  require 0 < b, 0 < d, 0 < f
+
+  claim if a * d < c * b and c * f <= e * d { a * f < e * b }
+}
+
+proof fn truncating_twice(top: Int, bottom: Int, places: Int, dropped: Int) {
+  require 0 <= top, 0 < bottom, 0 <= places, 0 <= dropped
+
+  claim top * power(2, places + dropped) / bottom / power(2, dropped)
+    == top * power(2, places) / bottom
+
+  big.exponents_add(2, places, dropped)
+  big.division_by_product(top * power(2, places + dropped), bottom, power(2, dropped))
+  big.division_by_product(top * power(2, places + dropped), power(2, dropped), bottom)
 }

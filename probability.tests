@@ -19,11 +19,22 @@ test "small fractions compare as their cross products do" (a: u8, b: u8, c: u8, 
   expect left.compare(right) == (Int(min(a, b)) * max(c, d) - Int(min(c, d)) * max(a, b)).sign()
 }
 
+test "tiny fractions compare as their cross products do" (
+  a: u8,
+  b: u8,
+  shift: u8,
+  other_shift: u8,
+) {
+  left = long_ratio(nat(a), nat(255).shl(shift))
+  right = long_ratio(nat(b), nat(257).shl(other_shift))
+  expect left.compare(right) == nat(a).mul(right.denominator).compare(nat(b).mul(left.denominator))
+}
+
 test "fractions that agree for 400 digits are told apart" {
   long = nat(10).pow(400)
   third = long_ratio(long, long.mul(nat(3)))
   just_above = long_ratio(long.add(nat(1)), long.mul(nat(3)))
-  expect third.compare(ratio(1, 3)) == 0
+  expect third.compare(ratio(1, 3)) == 0 and third.compare(just_above) == -1
   expect just_above.compare(ratio(1, 3)) == 1 and ratio(1, 3).compare(just_above) == -1
 }
 
