@@ -14,15 +14,47 @@ pub data Draw { drawn: Int, marked: Int, unmarked: Int, hits: Int }
 //
 // As the hits go up, the arrangements rise to a peak and then fall. So the likelier draws are one
 // run, which starts beside this draw, and the rest are the two tails on either side of that run.
+// Only one of the two has to be added up, since they sum to a known total.
 pub fn Draw.no_likelier(self) -> Probability {
   draw = if @is_rising() { self } else { @mirrored() }
   if not draw.is_rising() { return Probability.one() }
 
-  observed = Walk.from(draw)
   all = draw.all_arrangements()
-  var likelier = copy observed
-  likelier.step()
-  share(without(all, likelier.sum_while(ways => ways.exceeds(observed.ways))), all)
+  included = if draw.has_short_tails() {
+    draw.in_tails()
+  } else {
+    without(all, draw.in_likelier_run())
+  }
+
+  share(included, all)
+}
+
+// Guesses which is less to walk, as if the likelier run were centered on the mean. A wrong guess
+// only costs time.
+fn Draw.has_short_tails(self) -> Bool {
+  mean = Int(i128(@drawn) * @marked / (@marked + @unmarked))
+  min(2 * (mean - @hits), @drawn - @hits) > @drawn / 2
+}
+
+// The arrangements of the draws that are likelier than this one.
+fn Draw.in_likelier_run(self) -> Nat {
+  require @is_rising()
+
+  observed = Walk.from(self)
+  var next = copy observed
+  next.step()
+  next.sum_while(ways => ways.exceeds(observed.ways))
+}
+
+// The arrangements of the draws that are no likelier than this one. The near tail is walked from
+// this draw outward, and the far one from its end inward, until it meets the likelier run.
+fn Draw.in_tails(self) -> Nat {
+  require @is_rising()
+
+  near = Walk.from(@mirrored())
+  far = Walk.from(Draw { ..@mirrored(), hits: 0 })
+  in_far_tail = far.sum_while(ways => not ways.exceeds(near.ways))
+  in_far_tail.add(near.sum_while(_ => true))
 }
 
 // Returns the probability of a draw with at least this many hits.
