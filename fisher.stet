@@ -22,11 +22,15 @@ pub type Ranked = ranking.Ranked
 // A table of counts, whose top row is `a b` and whose bottom row is `c d`.
 pub data Table { a: Size, b: Size, c: Size, d: Size }
 
-// No gene list could give these counts.
+// No gene list could give these counts, or the universe is over 2^56, the most that a Size holds.
 pub data ImpossibleCounts { overlap: Int, list: Int, category: Int, universe: Int }
 
 pub ImpossibleCounts is Shown {
   fn text(self) -> Text {
+    if @universe > 1 << 56 {
+      return "a universe of {@universe} genes is over the limit of 2^56"
+    }
+
     "a list of {@list} and a category of {@category} can't share {@overlap} of {@universe} genes"
   }
 }

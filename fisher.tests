@@ -100,6 +100,15 @@ test "counts that no gene list could give are refused" {
   expect Table.of_overlap(overlap, list, category, universe) fails ImpossibleCounts { .. }
 }
 
+fn refusal(overlap: Int, list: Int, category: Int, universe: Int) -> Text {
+  _ = Table.of_overlap(overlap, list, category, universe) catch e { return "{e}" }
+  "accepted"
+}
+
+expect refusal(6, 5, 9, 20) == "a list of 5 and a category of 9 can't share 6 of 20 genes"
+expect refusal(1, 5, 9, 1 << 56) == "accepted"
+expect refusal(1, 5, 9, 1 << 57).ends_with("is over the limit of 2^56")
+
 test "a batch gives each table's own p-value" {
   tables = [counts(3, 1, 1, 3), counts(0, 6, 7, 4)]
   expect p_values(tables).map(p => p.fraction()) == ["17/35", "61/1768"]
