@@ -110,25 +110,10 @@ pub proof fn order_is_transitive(a: Probability, b: Probability, c: Probability)
 proof fn truncation_keeps_order(a: Probability, b: Probability, places: Int) {
   claim if a.truncated(places) < b.truncated(places) { a.is_below(b) }
 
+  // a < between / unit <= b
   spec unit = power(2, places)
   spec between = b.truncated(places)
   big.at_most_quotient(between, a.numerator.value() * unit, a.denominator.value())
-  big.at_most_quotient(between, b.numerator.value() * unit, b.denominator.value())
-  order_across(
-    a.numerator.value(),
-    a.denominator.value(),
-    between,
-    unit,
-    b.numerator.value(),
-    b.denominator.value(),
-  )
-}
-
-// If a/b < c/d <= e/f, then a/b < e/f.
-proof fn order_across(a: Int, b: Int, c: Int, d: Int, e: Int, f: Int) {
-  require 0 < b, 0 < d, 0 < f
-
-  claim if a * d < c * b and c * f <= e * d { a * f < e * b }
 }
 
 proof fn truncating_twice(top: Int, bottom: Int, places: Int, dropped: Int) {
@@ -139,5 +124,4 @@ proof fn truncating_twice(top: Int, bottom: Int, places: Int, dropped: Int) {
 
   big.exponents_add(2, places, dropped)
   big.division_by_product(top * power(2, places + dropped), bottom, power(2, dropped))
-  big.division_by_product(top * power(2, places + dropped), power(2, dropped), bottom)
 }

@@ -74,6 +74,8 @@ fn in_order(p_values: [Probability]) -> List<Ranked> {
       versus = p_value.compare(previous.p_value)
       if versus < 0 { panic("the sort left two p-values out of order") }
       if versus == 0 { shared_rank = previous.rank }
+
+      // Checking neighbors is enough, since the order is transitive.
       prove every row in rows { not p_value.is_below(row.p_value) } by {
         probability.order_is_transitive(p_value, previous.p_value, row.p_value)
       }
