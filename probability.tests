@@ -143,3 +143,5 @@ test "what's written reads back, within half of its last digit" (a: u32, b: u32,
     expect error.magnitude.mul(nat(2)).compare(p.denominator) <= 0
   }
 }
+
+expect "{ParseError.too_long(9)}".ends_with("limited by max_digits, 9")
