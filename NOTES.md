@@ -15,3 +15,10 @@
 5. The ranking has every test once, smallest p-value first, and no test passes while one with a
    smaller or equal p-value fails.
 6. The digits that are displayed are the exact fraction's, rounded once.
+
+## Other rules
+- A table with an empty row or column is the only one with its margins, so its p-value is 1.
+- Equal p-values share a rank, as in 1, 2, 2, 4, and stay in the order in which they were given.
+- A probability in a string has six significant digits, as in `4.85714e-1`.
+- `parse` takes no sign, space or percent. It refuses a number with over 5,000 digits, or an exponent
+  beyond 5,000, unless the caller raises `max_digits`.
