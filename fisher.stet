@@ -95,6 +95,10 @@ pub fn p_values(tables: [Table], alternative: Alternative = :two_sided) -> List<
 // procedure with `cutoff` as the false discovery rate. Give it every test that was run, since the
 // thresholds depend on how many there were. Ties stay in the order given.
 pub fn rank(tests: [Probability], cutoff: Probability) -> List<Ranked> {
+  claim ranking.is_ranking_of(result, tests)
+  claim ranking.has_exact_ranks(result), ranking.keeps_ties_in_order(result)
+  claim ranking.applies_cutoff(result, cutoff)
+
   ranking.rank(tests, cutoff)
 }
 

@@ -29,16 +29,36 @@ pub spec fn is_ranking_of(rows: [Ranked], p_values: [Probability]) -> Bool {
   }
 }
 
-pub fn rank(p_values: [Probability], cutoff: Probability) -> List<Ranked> {
-  spec tests = p_values.size
-
-  claim is_ranking_of(result, p_values)
-
-  // A test passes exactly when it, or one after it, meets its threshold.
-  claim every i in 0..tests {
-    result[i].passes
-      == any j in i..tests { meets_threshold(result[j].p_value, j + 1, tests, cutoff) }
+// A test's rank is one more than the number of smaller p-values, since those are exactly the rows
+// before that place.
+pub spec fn has_exact_ranks(rows: [Ranked]) -> Bool {
+  every i in 0..rows.size {
+    1 <= rows[i].rank <= i + 1 and every j in 0..i {
+      rows[j].p_value.is_below(rows[i].p_value) == (j + 1 < rows[i].rank)
+    }
   }
+}
+
+// Tests with equal p-values are in the order in which they were given.
+pub spec fn keeps_ties_in_order(rows: [Ranked]) -> Bool {
+  every i in 0..rows.size {
+    every j in 0..i {
+      rows[j].p_value.is_below(rows[i].p_value) or rows[j].index < rows[i].index
+    }
+  }
+}
+
+// A test passes exactly when it, or one after it, meets its threshold.
+pub spec fn applies_cutoff(rows: [Ranked], cutoff: Probability) -> Bool {
+  every i in 0..rows.size {
+    rows[i].passes
+      == any j in i..rows.size { meets_threshold(rows[j].p_value, j + 1, rows.size, cutoff) }
+  }
+}
+
+pub fn rank(p_values: [Probability], cutoff: Probability) -> List<Ranked> {
+  claim is_ranking_of(result, p_values), has_exact_ranks(result), keeps_ties_in_order(result)
+  claim applies_cutoff(result, cutoff)
 
   var rows = in_order(p_values)
   passing = passing_count(rows, cutoff)
@@ -48,7 +68,7 @@ pub fn rank(p_values: [Probability], cutoff: Probability) -> List<Ranked> {
 
 // Sorts and numbers the tests. Ties stay in the order given.
 fn in_order(p_values: [Probability]) -> List<Ranked> {
-  claim is_ranking_of(result, p_values)
+  claim is_ranking_of(result, p_values), has_exact_ranks(result), keeps_ties_in_order(result)
 
   var order = List<Size>.filled_by(p_values.size, index => index)
   spec unsorted = order
@@ -66,18 +86,28 @@ fn in_order(p_values: [Probability]) -> List<Ranked> {
       every j in 0..i { not rows[i].p_value.is_below(rows[j].p_value) }
     }
 
+    invariant has_exact_ranks(rows), keeps_ties_in_order(rows)
+
     p_value = p_values[index]
     var shared_rank = at + 1
     if rows.last() is some(previous) {
       // Finding ties checks the sort at no extra cost. The prover can't rely on the sort's own
       // claim, since a comparison of long integers could run out of memory.
       versus = p_value.compare(previous.p_value)
-      if versus < 0 { panic("the sort left two p-values out of order") }
+      is_in_order = versus > 0 or versus == 0 and previous.index < index
+      if not is_in_order { panic("the sort left two tests out of order") }
       if versus == 0 { shared_rank = previous.rank }
 
       // Checking neighbors is enough, since the order is transitive.
-      prove every row in rows { not p_value.is_below(row.p_value) } by {
+      prove every row in rows {
+        not p_value.is_below(row.p_value)
+          and row.p_value.is_below(p_value)
+            == (versus > 0 or row.p_value.is_below(previous.p_value))
+      } by {
         probability.order_is_transitive(p_value, previous.p_value, row.p_value)
+        probability.order_is_transitive(previous.p_value, row.p_value, p_value)
+        probability.order_is_transitive(row.p_value, previous.p_value, p_value)
+        probability.order_is_transitive(row.p_value, p_value, previous.p_value)
       }
     }
 

@@ -20,6 +20,20 @@ test "equal p-values share a rank, and stay in the order given" {
   expect rows.map(row => (row.index, row.rank)) == [(2, 1), (1, 2), (3, 2), (0, 4)]
 }
 
+test "p-values that agree for 400 digits don't share a rank" {
+  long = nat(10).pow(400)
+  just_above = long_ratio(long.add(nat(1)), long.mul(nat(3)))
+  rows = rank([just_above, ratio(1, 3), just_above, ratio(2, 6)], ratio(1, 20))
+  expect rows.map(row => (row.index, row.rank)) == [(1, 1), (3, 1), (0, 3), (2, 3)]
+}
+
+test "a long list's ties stay in the order given" {
+  rows = rank(List.filled_by(3000, i => ratio(2 - i % 3, 3)), ratio(1, 20))
+  for at, row in rows {
+    expect (row.index, row.rank) == (at % 1000 * 3 + 2 - at / 1000, at / 1000 * 1000 + 1)
+  }
+}
+
 test "a p-value on its threshold passes, and one that only displays the same doesn't" {
   long = nat(10).pow(400)
   just_above = long_ratio(long.add(nat(1)), long.mul(nat(60)))
