@@ -114,3 +114,11 @@ test "a batch gives each table's own p-value" {
   expect p_values(tables).map(p => p.fraction()) == ["17/35", "61/1768"]
   expect p_values(tables, :greater).map(p => p.fraction()) == ["17/70", "1/1"]
 }
+
+test "a batch of cheap and costly tables stays in order" {
+  tables = List.filled_by(300, i => counts(i % 7 * 5, i, 300 - i, i % 11))
+  alternative = each(Alternative.all)
+  found = p_values(tables, alternative)
+  expect found.size == tables.size
+  for i, p in found { expect p.compare(tables[i].p_value(alternative)) == 0 }
+}
