@@ -1,39 +1,109 @@
 // A long integer that's changed in place. big.Nat allocates each result, and divides by the slow
 // general method, which would take most of a test's time.
-import big { Nat }
+part proofs/tally
+
+import big { Nat, limbs_value, place_value }
 import u128 { U128, mul_wide }
 
 // The limbs are digits in base 2^64, lowest first, with no zeros at the top.
 pub type Tally { limbs: List<u64> }
+  claim @limbs.size == 0 or @limbs[@limbs.size - 1] != 0
 
-pub fn Tally.zero() -> Tally { Tally { limbs: [] } }
+pub spec fn Tally.value(self) -> Int {
+  claim result >= 0
 
-pub fn Tally.of(number: Nat) -> Tally { Tally { limbs: number.limbs } }
+  limbs_value(@limbs)
+}
+
+// The product of some words, for use in claims.
+pub spec fn product_value(words: [u64]) -> Int {
+  claim result >= 0
+
+  if words.size == 0 {
+    1
+  } else {
+    product_value(words[..words.size - 1]) * words[words.size - 1]
+  }
+}
+
+pub fn Tally.zero() -> Tally {
+  claim result.value() == 0
+
+  Tally { limbs: [] }
+}
+
+pub fn Tally.of(number: Nat) -> Tally {
+  claim result.value() == number.value()
+
+  Tally { limbs: number.limbs }
+}
 
 // Returns the product of some numbers, none of which is 0.
 pub fn Tally.product_of(factors: [u64]) -> Tally {
+  require every factor in factors { factor != 0 }
+
+  claim result.value() == product_value(factors)
+
   var limbs = List<u64>()
   limbs.reserve(factors.size + 1)
   limbs.push(1)
-  for factor in factors {
-    var carry: u64 = 0
-    for edit limb in limbs {
-      product = plus(mul_wide(limb, factor), carry)
-      limb = product.low
-      carry = product.high
-    }
+  for at, factor in factors {
+    invariant limbs.size > 0 and limbs[limbs.size - 1] != 0
+    invariant limbs_value(limbs) == product_value(factors[..at])
 
+    carry = multiply_limbs(edit limbs, factor)
+    proof big.value_after_push(limbs, carry)
     if carry != 0 { limbs.push(carry) }
   }
 
   Tally { limbs }
 }
 
-pub fn Tally.to_nat(self) -> Nat { Nat.from_limbs(@limbs) }
+// Returns the carry out of the last limb.
+inline fn multiply_limbs(edit limbs: [u64], factor: u64) -> u64 {
+  claim limbs_value(limbs) + weight(limbs.size) * result == limbs_value(old limbs) * factor
+  claim if limbs.size > 0 and old limbs[limbs.size - 1] != 0 and factor != 0 {
+    result != 0 or limbs[limbs.size - 1] != 0
+  }
+
+  var carry: u64 = 0
+  for i in 0..limbs.size {
+    invariant limbs[i..] == (old limbs)[i..]
+    invariant limbs_value(limbs[..i]) + weight(i) * carry == limbs_value((old limbs)[..i]) * factor
+    invariant if i > 0 and (old limbs)[i - 1] != 0 and factor != 0 {
+      carry != 0 or limbs[i - 1] != 0
+    }
+
+    product = plus(mul_wide(limbs[i], factor), carry)
+    spec before = limbs
+    limbs[i] = product.low
+    prove limbs[..i] == before[..i]
+    proof big.prefix_value_step(limbs, i)
+    proof big.prefix_value_step(old limbs, i)
+    proof big.limb_and_carry_value(i, product.low, product.high, (old limbs)[i] * factor + carry)
+    carry = product.high
+  }
+
+  carry
+}
+
+pub fn Tally.to_nat(self) -> Nat {
+  claim result.value() == @value()
+
+  Nat.from_limbs(@limbs)
+}
 
 pub fn Tally.exceeds(self, other: Tally) -> Bool {
+  claim result == (@value() > other.value())
+
+  proof longer_is_larger(@limbs, other.limbs)
+  proof longer_is_larger(other.limbs, @limbs)
   if @limbs.size != other.limbs.size { return @limbs.size > other.limbs.size }
   for i in reverse 0..@limbs.size {
+    invariant @limbs[i..] == other.limbs[i..]
+
+    proof top_difference_decides(@limbs, other.limbs, i)
+    proof top_difference_decides(other.limbs, @limbs, i)
     if @limbs[i] != other.limbs[i] { return @limbs[i] > other.limbs[i] }
   }
 
@@ -41,13 +111,26 @@ pub fn Tally.exceeds(self, other: Tally) -> Bool {
 }
 
 pub fn Tally.add(edit self, other: Tally) {
-  @limbs.grow_to(other.limbs.size, 0)
-  if not add_limbs(edit @limbs[..other.limbs.size], other.limbs) { return }
-  for edit limb in @limbs[other.limbs.size..] {
-    limb = limb +% 1
-    if limb != 0 { return }
+  claim @value() == (old self).value() + other.value()
+
+  size = other.limbs.size
+  @limbs.grow_to(size, 0)
+  proof zeros_on_top(@limbs, (old @limbs).size)
+  prove @limbs[..(old @limbs).size] == old @limbs
+  proof split_value(@limbs, size)
+  carries = add_limbs(edit @limbs[..size], other.limbs)
+  proof split_value(@limbs, size)
+  if not carries { return }
+  for i in size..@limbs.size {
+    invariant limbs_value(@limbs) + weight(i) == (old self).value() + other.value()
+
+    proof big.value_after_store(@limbs, i, @limbs[i] +% 1)
+    proof big.limb_place_value(i)
+    @limbs[i] = @limbs[i] +% 1
+    if @limbs[i] != 0 { return }
   }
 
+  proof big.value_after_push(@limbs, 1)
   @limbs.push(1)
 }
 
@@ -55,10 +138,25 @@ pub fn Tally.add(edit self, other: Tally) {
 fn add_limbs(edit sum: [u64], addend: [u64]) -> Bool {
   require sum.size == addend.size
 
+  claim limbs_value(sum) + (if result { weight(sum.size) } else { 0 })
+    == limbs_value(old sum) + limbs_value(addend)
+  claim if sum.size > 0 and addend[sum.size - 1] != 0 { result or sum[sum.size - 1] != 0 }
+
   var carry: u64 = 0
   for i in 0..sum.size {
+    invariant carry <= 1 and sum[i..] == (old sum)[i..]
+    invariant limbs_value(sum[..i]) + weight(i) * carry
+      == limbs_value((old sum)[..i]) + limbs_value(addend[..i])
+    invariant if i > 0 and addend[i - 1] != 0 { carry != 0 or sum[i - 1] != 0 }
+
     wide = plus(plus(U128 { low: sum[i] }, addend[i]), carry)
+    spec before = sum
     sum[i] = wide.low
+    prove sum[..i] == before[..i]
+    proof big.prefix_value_step(sum, i)
+    proof big.prefix_value_step(old sum, i)
+    proof big.prefix_value_step(addend, i)
+    proof big.limb_and_carry_value(i, wide.low, wide.high, (old sum)[i] + addend[i] + carry)
     carry = wide.high
   }
 
