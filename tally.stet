@@ -168,10 +168,18 @@ fn add_limbs(edit sum: [u64], addend: [u64]) -> Bool {
 pub fn Tally.scale(edit self, times: u64, over: u64) {
   require over > 0
 
+  claim @value() * over == (old self).value() * times
+
+  proof big.value_after_push(@limbs, 0)
   @limbs.push(0)
   is_exact = scale_limbs(edit @limbs, times, over)
   if not is_exact { panic("a division that should be exact left a remainder") }
-  while @limbs.last() == 0 { _ = @limbs.pop() }
+  while @limbs.last() == 0 {
+    invariant limbs_value(@limbs) * over == (old self).value() * times
+
+    proof big.prefix_value_step(@limbs, @limbs.size - 1)
+    _ = @limbs.pop()
+  }
 }
 
 // This is Jebelean's exact division. It goes from the lowest limb up, as multiplication does, and
@@ -179,35 +187,86 @@ pub fn Tally.scale(edit self, times: u64, over: u64) {
 // divisor's twos are shifted out one limb behind. The top limb has to be 0, to hold the product.
 fn scale_limbs(edit limbs: [u64], times: u64, over: u64) -> Bool {
   require limbs.size > 0, over > 0
+  proved require limbs[limbs.size - 1] == 0
+
+  spec scaled = limbs_value(old limbs) * times
+
+  claim result == (scaled % over == 0)
+  claim if result { limbs_value(limbs) * over == scaled }
 
   twos = over.trailing_zeros()
   odd = over >> twos
   inverse = inverse_of_odd(odd)
+  proof odd_part(over)
 
   first = mul_wide(limbs[0], times)
   lowest = first.low *% inverse
   var carry = first.high, borrow = lowest.mul_high(odd), previous = lowest
+
+  // The quotient's digits so far, before the twos are shifted out.
+  spec var digits: List<u64> = [lowest]
+  spec unit = 1 << twos
+  proof digit_divides(first.low, 0, odd, inverse)
+  proof big.prefix_value_step(old limbs, 0)
+  proof big.limb_place_value(0)
   for i in 1..limbs.size {
+    invariant limbs[i..] == (old limbs)[i..] and digits.size == i
+    invariant if (old limbs)[i - 1] == 0 { carry == 0 }
+    invariant limbs_value(digits) * odd + weight(i) * (carry - borrow)
+      == limbs_value((old limbs)[..i]) * times
+    invariant limbs_value(digits)
+      == unit * (limbs_value(limbs[..i - 1]) + weight(i - 1) * (previous >> twos)) + lowest % unit
+
     product = plus(mul_wide(limbs[i], times), carry)
+    proof digit_divides(product.low, borrow, odd, inverse)
+    spec carried = carry - borrow
     carry = product.high
     digit = (product.low -% borrow) *% inverse
     borrow = digit.mul_high(odd) +% u64(Int(product.low < borrow))
+    proof quotient_step(old limbs, digits, digit, times, odd, carried, carry - borrow)
 
     // Two shifts, since one of 64 bits isn't allowed.
+    spec before = limbs
     limbs[i - 1] = (previous >> twos) | ((digit <<% 1) <<% (63 - twos))
+    prove limbs[..i - 1] == before[..i - 1]
+    proof shifted_limb(previous, digit, twos)
+    proof shift_step(limbs, digits, digit, unit, previous >> twos, digit >> twos, lowest % unit)
+    spec digits += [digit]
     previous = digit
   }
 
+  spec unfinished = limbs
   limbs[limbs.size - 1] = previous >> twos
+  prove limbs[..limbs.size - 1] == unfinished[..limbs.size - 1]
+  proof big.prefix_value_step(limbs, limbs.size - 1)
+  proof low_zeros(lowest, twos)
+  proof exact_without_leftovers(
+    scaled,
+    digits,
+    odd,
+    borrow,
+    unit,
+    limbs_value(limbs),
+    lowest % unit,
+  )
   borrow == 0 and lowest.trailing_zeros() >= twos
 }
 
 // Returns the number that gives 1 when it's multiplied by `odd`, modulo 2^64. Multiplying a
 // multiple of `odd` by it divides by `odd`.
 pub fn inverse_of_odd(odd: u64) -> u64 {
+  claim if odd % 2 == 1 { odd *% result == 1 }
+
   // The first guess is right in its lowest 5 bits, and each of Newton's steps doubles that.
   var inverse = (odd *% 3) ^ 2
-  for _ in 0..4 { inverse = inverse *% (2 -% odd *% inverse) }
+  proof first_guess(odd)
+  for step in 0..4 {
+    invariant if odd % 2 == 1 { odd * inverse % right_after(step) == 1 }
+
+    proof newton_step(odd, inverse, step)
+    inverse = inverse *% (2 -% odd *% inverse)
+  }
+
   inverse
 }
 
