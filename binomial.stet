@@ -1,4 +1,6 @@
 // Binomial coefficients, without any long division.
+part proofs/primes
+
 import big { Nat }
 import ./tally { Tally, inverse_of_odd }
 
@@ -38,16 +40,47 @@ fn cancel(edit factors: [u64], first: u64, prime: Size) {
 }
 
 fn primes_up_to(last: Size) -> List<Size> {
+  claim result == primes_below(last + 1)
+
   var primes = List<Size>(), is_composite = List.filled(last + 1, false)
   if last >= 2 { primes.push(2) }
   for n in 3..=last by 2 {
-    if is_composite[n] { continue }
-    primes.push(n)
-    if i128(n) * n > last { continue }
-    for multiple in n * n..=last by 2 * n { is_composite[multiple] = true }
+    invariant primes == primes_below(min(n, last + 1)) and is_sieved(is_composite, n)
+
+    spec before = is_composite
+    proof least_factor_is_prime(n)
+    proof even_is_composite(n + 1)
+    if not is_composite[n] {
+      primes.push(n)
+      if i128(n) * n <= last { strike_multiples(edit is_composite, n) }
+    }
+
+    proof sieve_step(before, is_composite, n)
+    prove primes == primes_below(n + 1) and primes == primes_below(n + 2)
   }
 
   primes
+}
+
+// Marks the odd multiples of an odd prime, from its square on.
+inline fn strike_multiples(edit is_composite: [Bool], prime: Size) {
+  require prime > 0
+
+  claim every n in 0..is_composite.size {
+    is_composite[n] == ((old is_composite)[n] or is_struck_by(n, prime))
+  }
+
+  for multiple in prime * prime..is_composite.size by 2 * prime {
+    invariant every n in 0..is_composite.size {
+      is_composite[n] == ((old is_composite)[n] or n < multiple and is_struck_by(n, prime))
+    }
+
+    prove every n in multiple + 1..multiple + 2 * prime { not is_struck_by(n, prime) } by {
+      next_struck(n, multiple, prime)
+    }
+
+    is_composite[multiple] = true
+  }
 }
 
 // Multiplies neighboring factors together, for as long as their product fits in a word.
