@@ -43,3 +43,19 @@ pub proof fn combinations_are_symmetric(n: Int, k: Int) {
     cancel_factor(combinations(n, k), combinations(n, n - k), factorial(k) * factorial(n - k))
   }
 }
+
+pub proof fn choosing_one_more(n: Int, k: Int) {
+  require 0 <= k < n
+
+  claim combinations(n, k + 1) * (k + 1) == combinations(n, k) * (n - k)
+
+  combinations_by_factorials(n, k)
+  combinations_by_factorials(n, k + 1)
+  prove factorial(k + 1) == (k + 1) * factorial(k)
+    and factorial(n - k) == (n - k) * factorial(n - k - 1)
+  cancel_factor(
+    combinations(n, k + 1) * (k + 1),
+    combinations(n, k) * (n - k),
+    factorial(k) * factorial(n - k - 1),
+  )
+}

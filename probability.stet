@@ -50,7 +50,14 @@ pub fn Probability.of(numerator: Int, denominator: Int) -> Probability? {
 
 // Returns 1, the probability of what's certain.
 pub fn Probability.one() -> Probability {
+  claim result.is_fraction(1, 1)
+
   Probability { numerator: Nat.from_u64(1), denominator: Nat.from_u64(1), leading: 1, places: 0 }
+}
+
+// Whether this is exactly top / bottom, for use in claims.
+pub spec fn Probability.is_fraction(self, top: Int, bottom: Int) -> Bool {
+  bottom > 0 and @numerator.value() * bottom == top * @denominator.value()
 }
 
 // Whether one fraction is less than another, for use in claims.

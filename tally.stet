@@ -163,16 +163,20 @@ fn add_limbs(edit sum: [u64], addend: [u64]) -> Bool {
   carry != 0
 }
 
-// Multiplies by `times` and divides by `over`, in one pass. The division has to be exact, and this
-// panics if it isn't.
+// Multiplies by `times` and divides by `over`, in one pass. Callers have to prove that the division
+// is exact.
 pub fn Tally.scale(edit self, times: u64, over: u64) {
   require over > 0
+  proved require @value() * times % over == 0
 
   claim @value() * over == (old self).value() * times
 
   proof big.value_after_push(@limbs, 0)
   @limbs.push(0)
   is_exact = scale_limbs(edit @limbs, times, over)
+
+  // So the panic can't be reached.
+  prove is_exact
   if not is_exact { panic("a division that should be exact left a remainder") }
   while @limbs.last() == 0 {
     invariant limbs_value(@limbs) * over == (old self).value() * times
