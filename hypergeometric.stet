@@ -19,9 +19,20 @@ pub spec fn Draw.urn(self) -> Urn { Urn { drawn: @drawn, marked: @marked, unmark
 // run, which starts beside this draw, and the rest are the two tails on either side of that run.
 // Only one of the two has to be added up, since they sum to a known total.
 pub fn Draw.no_likelier(self) -> Probability {
-  draw = if @is_rising() { self } else { @mirrored() }
-  if not draw.is_rising() { return Probability.one() }
+  spec urn = @urn()
 
+  claim result.is_fraction(urn.no_likelier(@hits), urn.all_ways())
+
+  proof urn.vandermonde(@drawn + 1)
+  draw = if @is_rising() { self } else { @mirrored() }
+  if not draw.is_rising() {
+    proof urn.peak_includes_all(@hits)
+    return Probability.one()
+  }
+
+  proof urn.no_likelier_mirrors(@hits)
+  proof urn.range_mirrors(0, @drawn + 1)
+  proof urn.no_likelier_is_a_part(urn.ways(@hits), @drawn + 1)
   all = draw.all_arrangements()
   included = if draw.has_short_tails() {
     draw.in_tails()
@@ -43,6 +54,9 @@ fn Draw.has_short_tails(self) -> Bool {
 fn Draw.in_likelier_run(self) -> Nat {
   require @is_rising()
 
+  claim result.value() == @urn().all_ways() - @urn().no_likelier(@hits)
+
+  proof @urn().run_is_the_rest(@hits)
   observed = Walk.from(self)
   var next = copy observed
   next.step()
@@ -54,6 +68,9 @@ fn Draw.in_likelier_run(self) -> Nat {
 fn Draw.in_tails(self) -> Nat {
   require @is_rising()
 
+  claim result.value() == @urn().no_likelier(@hits)
+
+  proof @urn().tails_are_no_likelier(@hits)
   near = Walk.from(@mirrored())
   far = Walk.from(Draw { ..@mirrored(), hits: 0 })
   in_far_tail = far.sum_while(:at_most, near.ways)
@@ -117,6 +134,9 @@ fn Draw.next_step(self) -> Step {
 
 // Whether a draw with one more hit is likelier than this one.
 fn Draw.is_rising(self) -> Bool {
+  claim result == @urn().rises_at(@hits)
+
+  proof @urn().rising_by_ratio(@hits)
   step = @next_step()
   i128(step.marked_left) * step.misses > i128(step.next_hits) * step.next_unmarked_left
 }
@@ -189,9 +209,13 @@ fn Walk.sum_to_end(take self) -> Nat {
 }
 
 fn without(all: Nat, part: Nat) -> Nat {
+  proved require part.value() <= all.value()
+
   all.checked_sub(part) else panic("some of the tables outnumber all of them")
 }
 
 fn share(take part: Nat, take all: Nat) -> Probability {
+  proved require 0 < all.value() and part.value() <= all.value()
+
   Probability.of_long(part, all) else panic("some of the tables outnumber all of them")
 }

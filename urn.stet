@@ -140,3 +140,171 @@ pub spec fn Urn.end_of_run(self, from: Int, side: Side, limit: Int) -> Int {
   if from > @drawn or (@ways(from) > limit) != (side is :over) { return from }
   @end_of_run(from + 1, side, limit)
 }
+
+// The ways to get a count of hits in from..to that has at most `limit` ways of its own.
+pub spec fn Urn.no_likelier_in(self, limit: Int, from: Int, to: Int) -> Int {
+  decreases to - from
+
+  if to <= from { return 0 }
+  @no_likelier_in(limit, from, to - 1) + if @ways(to - 1) <= limit { @ways(to - 1) } else { 0 }
+}
+
+// The ways to get a count of hits that's no likelier than this one.
+pub spec fn Urn.no_likelier(self, hits: Int) -> Int { @no_likelier_in(@ways(hits), 0, @drawn + 1) }
+
+pub proof fn Urn.no_likelier_mirrors(self, hits: Int) {
+  require @is_roomy()
+
+  claim @mirrored().no_likelier(@drawn - hits) == @no_likelier(hits)
+
+  @ways_mirror(hits)
+  @no_likelier_range_mirrors(@ways(hits), @drawn + 1)
+}
+
+proof fn Urn.no_likelier_range_mirrors(self, limit: Int, to: Int) {
+  require 0 <= to <= @drawn + 1
+  decreases to
+
+  claim @mirrored().no_likelier_in(limit, 0, @drawn + 1)
+    == @mirrored().no_likelier_in(limit, 0, @drawn + 1 - to) + @no_likelier_in(limit, 0, to)
+
+  if to > 0 {
+    @no_likelier_range_mirrors(limit, to - 1)
+    @ways_mirror(to - 1)
+  }
+}
+
+// Whether one more hit is likelier.
+pub spec fn Urn.rises_at(self, hits: Int) -> Bool { @ways(hits + 1) > @ways(hits) }
+
+pub proof fn Urn.rising_by_ratio(self, hits: Int) {
+  require @is_roomy(), 0 <= hits <= @drawn
+
+  spec times = (@marked - hits) * (@drawn - hits)
+  spec over = (hits + 1) * (@unmarked - @drawn + hits + 1)
+
+  claim @rises_at(hits) == (times > over)
+  claim (@ways(hits + 1) < @ways(hits)) == (times < over)
+
+  prove over > 0
+  if hits < @drawn {
+    @one_more_hit(hits)
+    counting.cancel_factor(@ways(hits), @ways(hits + 1), over)
+    counting.cancel_factor(over, times, @ways(hits))
+  }
+}
+
+// Once the ways stop rising, they fall at every later step, since the ratio only shrinks.
+proof fn Urn.falls_after(self, hits: Int, later: Int) {
+  require @is_roomy(), 0 <= hits < later <= @drawn, not @rises_at(hits)
+
+  claim @ways(later + 1) < @ways(later)
+
+  @rising_by_ratio(hits)
+  @rising_by_ratio(later)
+  prove (@marked - later) * (@drawn - later) <= (@marked - hits) * (@drawn - hits)
+  prove (later + 1) * (@unmarked - @drawn + later + 1)
+    > (hits + 1) * (@unmarked - @drawn + hits + 1)
+}
+
+// There's one peak: after a count that's no likelier than an earlier one, all are less likely
+// still.
+proof fn Urn.has_one_peak(self, first: Int, middle: Int, last: Int) {
+  require @is_roomy()
+  decreases last - first
+
+  claim if 0 <= first < middle < last <= @drawn and @ways(middle) <= @ways(first) {
+    @ways(last) < @ways(middle)
+  }
+
+  if 0 <= first < middle < last <= @drawn and @ways(middle) <= @ways(first) {
+    if @rises_at(first) {
+      @has_one_peak(first + 1, middle, last)
+    } else {
+      @has_one_peak(first, middle, last - 1)
+      @falls_after(first, last - 1)
+    }
+  }
+}
+
+// Whether the counts with over `limit` ways are just those in from..to.
+spec fn Urn.is_likelier_run(self, limit: Int, from: Int, to: Int) -> Bool {
+  0 <= from <= to <= @drawn + 1
+    and every hits in 0..@drawn + 1 { (@ways(hits) > limit) == (from <= hits < to) }
+}
+
+proof fn Urn.all_but_run(self, limit: Int, from: Int, to: Int, done: Int) {
+  require @is_likelier_run(limit, from, to), 0 <= done <= @drawn + 1
+  decreases done
+
+  claim @no_likelier_in(limit, 0, done) == @ways_in(0, done) - @ways_in(from, min(to, done))
+
+  if done > 0 { @all_but_run(limit, from, to, done - 1) }
+}
+
+// If neither neighbor is likelier, no count is.
+pub proof fn Urn.peak_includes_all(self, hits: Int) {
+  require @is_roomy(), 0 <= hits <= @drawn
+  require not @rises_at(hits), not @mirrored().rises_at(@drawn - hits)
+
+  claim @no_likelier(hits) == @all_ways()
+
+  @ways_mirror(hits)
+  @ways_mirror(hits - 1)
+  prove every other in 0..@drawn + 1 { @ways(other) <= @ways(hits) } by {
+    @has_one_peak(hits, hits + 1, other)
+    @has_one_peak(other, hits - 1, hits)
+  }
+
+  @all_but_run(@ways(hits), 0, 0, @drawn + 1)
+}
+
+// The likelier counts are the run that starts beside this one.
+pub proof fn Urn.run_is_the_rest(self, hits: Int) {
+  require @is_roomy(), 0 <= hits <= @drawn, @rises_at(hits)
+
+  spec end = @end_of_run(hits + 1, :over, @ways(hits))
+
+  claim @ways_in(hits + 1, end) == @all_ways() - @no_likelier(hits)
+
+  prove every other in 0..@drawn + 1 { (@ways(other) > @ways(hits)) == (hits < other < end) } by {
+    @has_one_peak(other, hits, hits + 1)
+    @has_one_peak(hits, end, other)
+  }
+
+  @all_but_run(@ways(hits), hits + 1, end, @drawn + 1)
+}
+
+// The counts that are no likelier are the two tails, which are both walked in the mirror.
+pub proof fn Urn.tails_are_no_likelier(self, hits: Int) {
+  require @is_roomy(), 0 <= hits <= @drawn, @rises_at(hits)
+
+  spec mirror = @mirrored()
+  spec near = @drawn - hits
+  spec far = mirror.end_of_run(0, :at_most, mirror.ways(near))
+
+  claim mirror.ways_in(0, far) + mirror.ways_in(near, @drawn + 1) == @no_likelier(hits)
+
+  @ways_mirror(hits)
+  @ways_mirror(hits + 1)
+  prove far < near
+  prove every other in 0..@drawn + 1 {
+    (mirror.ways(other) > mirror.ways(near)) == (far <= other < near)
+  } by {
+    mirror.has_one_peak(far, other, near)
+    mirror.has_one_peak(near - 1, near, other)
+  }
+
+  mirror.all_but_run(mirror.ways(near), far, near, @drawn + 1)
+  mirror.range_splits(0, far, near)
+  mirror.range_splits(0, near, @drawn + 1)
+  @no_likelier_mirrors(hits)
+}
+
+pub proof fn Urn.no_likelier_is_a_part(self, limit: Int, to: Int) {
+  decreases to
+
+  claim 0 <= @no_likelier_in(limit, 0, to) <= @ways_in(0, to)
+
+  if to > 0 { @no_likelier_is_a_part(limit, to - 1) }
+}
