@@ -2,10 +2,14 @@
 
 pub module
 
+part definition, proofs/fisher
+
 import parallel
+import ./counting { combinations, factorial }
 import ./hypergeometric { Draw }
 import ./probability
 import ./ranking
+import ./urn { Urn }
 
 // An exact fraction from 0 to 1, such as a p-value or a cutoff.
 pub type Probability = probability.Probability
@@ -70,6 +74,11 @@ pub type Alternative = two_sided | greater | less
 // Returns the exact p-value of Fisher's test. The time depends mostly on the smallest of the four
 // margins, and at worst grows with its square.
 pub fn Table.p_value(self, alternative: Alternative = :two_sided) -> Probability {
+  claim @has_p_value(alternative, result)
+
+  // However unlikely the table is, its p-value is never 0.
+  claim result.numerator.value() > 0
+
   // The work is done on the cell where the smaller row meets the smaller column. Ties go by the
   // count and not the position, so a two-sided test does the same work however a table is turned.
   diagonal = least(corner(@a, @b, @c), corner(@d, @b, @c))
@@ -79,11 +88,16 @@ pub fn Table.p_value(self, alternative: Alternative = :two_sided) -> Probability
 
   // With the margins fixed, `d` goes up when `a` does, and `b` and `c` go down.
   hits_follow_a = diagonal <= off_diagonal
-  match alternative {
+  p = match alternative {
     :two_sided => draw.no_likelier()
     :greater => if hits_follow_a { draw.at_least() } else { draw.at_most() }
     :less => if hits_follow_a { draw.at_most() } else { draw.at_least() }
   }
+
+  proof counted_ways_mirror(draw.urn(), hits)
+  spec urn = if hits_follow_a { draw.urn() } else { draw.urn().mirrored() }
+  proof @p_value_of_draw(urn, min(@a, @d), alternative, p)
+  p
 }
 
 // Returns each table's p-value, in the same order. The tables are shared among the cores.
