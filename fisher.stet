@@ -4,7 +4,6 @@ pub module
 
 part definition, proofs/fisher
 
-import parallel
 import ./counting { combinations, factorial }
 import ./hypergeometric { Draw }
 import ./probability
@@ -102,7 +101,18 @@ pub fn Table.p_value(self, alternative: Alternative = :two_sided) -> Probability
 
 // Returns each table's p-value, in the same order. The tables are shared among the cores.
 pub fn p_values(tables: [Table], alternative: Alternative = :two_sided) -> List<Probability> {
-  parallel.map(tables, counts => counts.p_value(alternative))
+  claim result.size == tables.size
+  claim every i in 0..tables.size { tables[i].has_p_value(alternative, result[i]) }
+
+  // This fills a list in place, since the prover can't show what `parallel.map` returns here.
+  var found = List.filled(tables.size, Probability.one())
+  found.parallel_each((i, edit p) => {
+    invariant every j in 0..i { tables[j].has_p_value(alternative, found[j]) }
+
+    p = tables[i].p_value(alternative)
+  })
+
+  found
 }
 
 // Ranks tests by their p-values, smallest first, and marks those that pass Benjamini and Hochberg's
