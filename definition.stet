@@ -11,9 +11,14 @@ pub spec fn Table.shifts(self) -> [Int] { range_list(-min(@a, @d), min(@b, @c) +
 pub spec fn Table.arrangements(self, shift: Int) -> Int {
   opaque
 
-  factorial(@a + @b + @c + @d) / (
-    factorial(@a + shift) * factorial(@b - shift) * factorial(@c - shift) * factorial(@d + shift)
-  )
+  factorial(@a + @b + @c + @d) / @cell_factorials(shift)
+}
+
+// The a! b! c! d! of Fisher's formula. The larger it is, the less likely the shifted table.
+pub spec fn Table.cell_factorials(self, shift: Int) -> Int {
+  claim result > 0
+
+  factorial(@a + shift) * factorial(@b - shift) * factorial(@c - shift) * factorial(@d + shift)
 }
 
 // The shifted table's arrangements if it counts toward this table's p-value, and otherwise 0.

@@ -15,6 +15,22 @@ pub proof fn turning_changes_nothing(t: Table, turned: Table) {
   }
 }
 
+// Of two tables with the same margins, one has the smaller two-sided p-value exactly when it's less
+// likely, however slightly. So tied tables always have the same.
+pub proof fn only_ties_share_a_p_value(t: Table, u: Table) {
+  require t.a + t.b == u.a + u.b, t.c + t.d == u.c + u.d, t.a + t.c == u.a + u.c
+
+  claim if t.p_value() returns p {
+    if u.p_value() returns q {
+      p.is_below(q) == (t.cell_factorials(0) > u.cell_factorials(0))
+    }
+  }
+
+  if t.p_value() returns p {
+    if u.p_value() returns q { fisher.p_values_follow_likelihood(t, u, p, q) }
+  }
+}
+
 // Nothing is called a discovery if its own p-value is over the cutoff.
 pub proof fn no_weak_test_passes(p_values: [Probability], cutoff: Probability, at: Size) {
   require at < p_values.size

@@ -308,3 +308,14 @@ pub proof fn Urn.no_likelier_is_a_part(self, limit: Int, to: Int) {
 
   if to > 0 { @no_likelier_is_a_part(limit, to - 1) }
 }
+
+// A count's own ways are within its own limit, and not within any lower one.
+pub proof fn Urn.likelier_includes_more(self, limit: Int, hits: Int, to: Int) {
+  require 0 <= hits, limit < @ways(hits)
+  decreases to
+
+  claim @no_likelier_in(limit, 0, to) + (if hits < to { @ways(hits) } else { 0 })
+    <= @no_likelier_in(@ways(hits), 0, to)
+
+  if to > 0 { @likelier_includes_more(limit, hits, to - 1) }
+}

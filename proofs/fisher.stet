@@ -31,6 +31,9 @@ proof fn ways_by_factorials(urn: Urn, hits: Int) {
   claim factorial(urn.marked + urn.unmarked) / (of_marked * of_unmarked)
     == markings(urn) * urn.ways(hits)
 
+  claim factorial(urn.marked + urn.unmarked)
+    == markings(urn) * urn.ways(hits) * (of_marked * of_unmarked)
+
   counting.combinations_by_factorials(urn.marked, hits)
   counting.combinations_by_factorials(urn.unmarked, misses)
   counting.combinations_by_factorials(urn.marked + urn.unmarked, urn.marked)
@@ -51,6 +54,7 @@ proof fn Table.arrangements_are_ways(self, urn: Urn, hits: Int, other: Int) {
   spec shift = other - hits
 
   claim @arrangements(shift) == markings(urn) * urn.ways(other)
+  claim @arrangements(shift) * @cell_factorials(shift) == factorial(@a + @b + @c + @d)
 
   ways_by_factorials(urn, other)
   prove factorial(@a + shift) * factorial(@d + shift)
@@ -126,4 +130,64 @@ proof fn counted_ways_mirror(urn: Urn, hits: Int) {
   urn.range_mirrors(0, end)
   urn.range_mirrors(0, hits + 1)
   urn.range_mirrors(hits, end)
+}
+
+// Of two tables with the same margins, the likelier has the larger two-sided p-value, and tied ones
+// have the same.
+internal proof fn p_values_follow_likelihood(t: Table, u: Table, p: Probability, q: Probability) {
+  require t.a + t.b == u.a + u.b, t.c + t.d == u.c + u.d, t.a + t.c == u.a + u.c
+  require t.has_p_value(:two_sided, p), u.has_p_value(:two_sided, q)
+
+  claim p.is_below(q) == (t.cell_factorials(0) > u.cell_factorials(0))
+
+  spec hits = min(t.a, t.d)
+  spec other = min(u.a, u.d)
+  spec urn = Urn {
+    drawn: hits + min(t.b, t.c),
+    marked: hits + max(t.b, t.c),
+    unmarked: max(t.a, t.d) + min(t.b, t.c),
+  }
+
+  t.sums_are_ways(urn, hits, :two_sided, urn.drawn + 1)
+  u.sums_are_ways(urn, other, :two_sided, urn.drawn + 1)
+  prove p.is_below(q) == (urn.no_likelier(hits) < urn.no_likelier(other)) by {
+    spec unit = markings(urn)
+    same_denominator(
+      p,
+      q,
+      unit * urn.no_likelier(hits),
+      unit * urn.no_likelier(other),
+      unit * urn.all_ways(),
+    )
+    counting.cancel_factor(urn.no_likelier(hits), urn.no_likelier(other), unit)
+  }
+
+  if urn.ways(hits) < urn.ways(other) {
+    urn.likelier_includes_more(urn.ways(hits), other, urn.drawn + 1)
+  }
+
+  if urn.ways(other) < urn.ways(hits) {
+    urn.likelier_includes_more(urn.ways(other), hits, urn.drawn + 1)
+  }
+
+  prove (urn.ways(hits) < urn.ways(other)) == (t.cell_factorials(0) > u.cell_factorials(0)) by {
+    t.arrangements_are_ways(urn, hits, hits)
+    u.arrangements_are_ways(urn, other, other)
+    counting.cancel_factor(urn.ways(hits), urn.ways(other), markings(urn))
+    counting.cancel_factor(t.arrangements(0), u.arrangements(0), t.cell_factorials(0))
+    counting.cancel_factor(u.cell_factorials(0), t.cell_factorials(0), u.arrangements(0))
+  }
+}
+
+proof fn same_denominator(p: Probability, q: Probability, p_top: Int, q_top: Int, bottom: Int) {
+  require p.is_fraction(p_top, bottom), q.is_fraction(q_top, bottom)
+
+  claim p.is_below(q) == (p_top < q_top)
+
+  counting.cancel_factor(
+    p.numerator.value() * q.denominator.value(),
+    q.numerator.value() * p.denominator.value(),
+    bottom,
+  )
+  counting.cancel_factor(p_top, q_top, p.denominator.value() * q.denominator.value())
 }
