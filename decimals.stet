@@ -35,7 +35,11 @@ pub fn Probability.scientific(self, significant: Digits) -> Text {
   "{with_point(digits[..significant])}e{digits.size - significant - shift}"
 }
 
-fn power_of_ten(exponent: Size) -> Nat { Nat.from_u64(10).pow(exponent) }
+fn power_of_ten(exponent: Size) -> Nat {
+  claim result.value() == power(10, exponent)
+
+  Nat.from_u64(10).pow(exponent)
+}
 
 // The digits of the whole number that's nearest to a quotient.
 fn rounded(take dividend: Nat, take divisor: Nat) -> Text {

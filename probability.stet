@@ -1,5 +1,5 @@
 // Probabilities as exact fractions of long integers.
-part decimals, parsing
+part decimals, notation, parsing, proofs/notation
 
 import big { Nat, power }
 
