@@ -37,3 +37,55 @@ pub spec fn written_decimal(text: [u8]) -> Written? {
 pub spec fn are_digits(text: [u8]) -> Bool {
   text.size > 0 and every byte in text { '0' <= byte <= '9' }
 }
+
+// Whether `text` is `count` digits that spell `number`, with a point after the first of several.
+pub spec fn shows_digits(text: [u8], count: Int, number: Int) -> Bool {
+  if count == 1 {
+    return text.size == 1 and are_digits(text) and value_of_digits(text, 10) == number
+  }
+
+  if count < 1 or text.size != count + 1 or text[1] != '.' { return false }
+  digits = text[..1] + text[2..]
+  are_digits(digits) and value_of_digits(digits, 10) == number
+}
+
+// Whether `text` is such digits, and then an "e" and this exponent.
+pub spec fn shows_scientific(text: [u8], count: Int, number: Int, exponent: Int) -> Bool {
+  end = count + Int(count > 1)
+  0 <= end <= text.size
+    and shows_digits(text[..end], count, number)
+    and text[end..] == ['e'] + signed_decimal(exponent)
+}
+
+// Whether `text` is the fraction in scientific notation, rounded once to this many digits. If that
+// carries into one digit more, as 9.99 does to 10.0, the exponent takes it.
+pub spec fn Probability.is_shown_by(self, text: [u8], significant: Int) -> Bool {
+  first = first_place(@numerator.value(), @denominator.value())
+  number = @rounded_to(first + significant - 1)
+  if number == power(10, significant) {
+    shows_scientific(text, significant, number / 10, 1 - first)
+  } else {
+    shows_scientific(text, significant, number, -first)
+  }
+}
+
+// The fraction times 10^places, rounded to the nearest whole number. A tie goes to the even one.
+pub spec fn Probability.rounded_to(self, places: Int) -> Int {
+  nearest(@numerator.value() * power(10, places), @denominator.value())
+}
+
+pub spec fn nearest(top: Int, bottom: Int) -> Int {
+  if bottom <= 0 { return 0 }
+  below = top / bottom
+  twice_rest = 2 * (top % bottom)
+  if twice_rest > bottom or twice_rest == bottom and below % 2 == 1 { below + 1 } else { below }
+}
+
+// How many places after the point a fraction's first significant digit is. It's 0 for 0 and 1.
+pub spec fn first_place(top: Int, bottom: Int) -> Int {
+  decreases max(bottom - top, 0)
+
+  claim result >= 0
+
+  if 0 < top < bottom { 1 + first_place(10 * top, bottom) } else { 0 }
+}

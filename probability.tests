@@ -79,6 +79,12 @@ test "the exponent is right on both sides of each power of ten" {
   }
 }
 
+test "the exponent is right where the first guess at it falls several short" {
+  power = nat(10).pow(120_003)
+  expect long_ratio(nat(999), power).scientific(4) == "9.990e-120001"
+  expect long_ratio(nat(1000), power).scientific(4) == "1.000e-120000"
+}
+
 test "a digit 500 places down breaks a tie" {
   long = nat(10).pow(500)
   expect long_ratio(long.add(nat(1)), long.mul(nat(8))).decimal(2) == "0.13"

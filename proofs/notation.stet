@@ -28,3 +28,179 @@ proof fn one_shift(digits: Int, places: Int, exponent: Int) {
   prove power(10, max(shift, 0)) * (power(10, places) * power(10, max(-exponent, 0)))
     == power(10, max(exponent, 0)) * power(10, max(-shift, 0))
 }
+
+proof fn rounding_is_nearest(quotient: Int, top: Int, bottom: Int) {
+  require 0 <= top, 0 < bottom, big.is_rounded_quotient(quotient, top, bottom, :half_even)
+
+  claim quotient == nearest(top, bottom) and quotient >= 0
+
+  if quotient * bottom <= top {
+    division_is_unique(top, bottom, quotient, top - quotient * bottom)
+  } else {
+    division_is_unique(top, bottom, quotient - 1, top - quotient * bottom + bottom)
+  }
+}
+
+// Rounding doesn't take a number past a whole one.
+proof fn nearest_is_between(top: Int, bottom: Int, low: Int, high: Int) {
+  require 0 <= top, 0 < bottom, low * bottom <= top <= high * bottom
+
+  claim low <= nearest(top, bottom) <= high
+
+  big.at_most_quotient(low, top, bottom)
+  quotient_bound(top, bottom, high)
+}
+
+proof fn digit_count(n: Int, count: Int) {
+  require 0 <= n, 1 <= count
+  decreases count
+
+  claim (decimal(n).size <= count) == (n < power(10, count))
+
+  if count > 1 and n >= 10 { digit_count(n / 10, count - 1) }
+}
+
+proof fn decimal_is_digits(n: Int) {
+  require 0 <= n
+  decreases n
+
+  claim are_digits(decimal(n)) and value_of_digits(decimal(n), 10) == n
+
+  decimal_back(n)
+  if n >= 10 { decimal_is_digits(n / 10) }
+}
+
+proof fn zeros_are_zero(digits: [u8]) {
+  require every digit in digits { digit == '0' }
+  decreases digits.size
+
+  claim value_of_digits(digits, 10) == 0
+
+  if digits.size > 0 { zeros_are_zero(digits[..digits.size - 1]) }
+}
+
+proof fn padding_keeps_value(n: Int, width: Int) {
+  require 0 <= n < power(10, width), 1 <= width
+
+  spec padded = decimal(n).pad_start(width, '0')
+
+  claim padded.size == width and are_digits(padded) and value_of_digits(padded, 10) == n
+
+  decimal_is_digits(n)
+  digit_count(n, width)
+  prove decimal(n).char_count() == decimal(n).size
+  spec zeros = repeated_byte('0', width - decimal(n).size)
+  zeros_are_zero(zeros)
+  digits_join(zeros, decimal(n))
+}
+
+// A number from 10^(count - 1) to 10^count has `count` digits, but for the last, which has one
+// more.
+proof fn leading_digits(n: Int, count: Int) {
+  require 1 <= count, power(10, count - 1) <= n <= power(10, count)
+
+  spec is_carried = n == power(10, count)
+
+  claim decimal(n).size == count + Int(is_carried)
+  claim are_digits(decimal(n)[..count])
+  claim value_of_digits(decimal(n)[..count], 10) == if is_carried { n / 10 } else { n }
+
+  decimal_is_digits(n)
+  digit_count(n, count)
+  digit_count(n, count + 1)
+  if count > 1 { digit_count(n, count - 1) }
+  prove decimal(n).size == count + Int(is_carried)
+  if is_carried { decimal_is_digits(n / 10) }
+}
+
+proof fn power_of_power(base: Int, m: Int, n: Int) {
+  require 0 <= m, 0 <= n
+  decreases n
+
+  claim power(base, m * n) == power(power(base, m), n)
+
+  if n > 0 {
+    power_of_power(base, m, n - 1)
+    big.exponents_add(base, m, m * (n - 1))
+  }
+}
+
+proof fn power_keeps_order(a: Int, b: Int, n: Int) {
+  require 0 < a, 0 < b, 1 <= n
+  decreases n
+
+  claim (power(a, n) <= power(b, n)) == (a <= b)
+
+  if n > 1 { power_keeps_order(a, b, n - 1) }
+}
+
+proof fn ten_to_the_59() { claim power(10, 59) <= power(2, 196) }
+
+proof fn tens_within_twos(tens: Int, twos: Int) {
+  require 0 <= tens, 196 * tens <= 59 * twos
+
+  claim power(10, tens) <= power(2, twos)
+
+  // (10^tens)^59 = (10^59)^tens <= (2^196)^tens <= (2^twos)^59
+  ten_to_the_59()
+  power_of_power(10, tens, 59)
+  power_of_power(10, 59, tens)
+  if tens > 0 { power_keeps_order(power(10, 59), power(2, 196), tens) }
+  power_of_power(2, 196, tens)
+  big.power_of_two_is_monotonic(196 * tens, twos * 59)
+  power_of_power(2, twos, 59)
+  power_keeps_order(power(10, tens), power(2, twos), 59)
+}
+
+// The shift that the lengths give doesn't pass the first significant digit.
+proof fn guess_is_not_too_large(
+  top: Int,
+  bottom: Int,
+  top_bits: Int,
+  bottom_bits: Int,
+  shift: Int,
+) {
+  require 0 < top <= bottom,
+    0 <= top_bits,
+    top < power(2, top_bits),
+    power(2, bottom_bits - 1) <= bottom
+  require 0 <= 196 * shift <= 59 * max(bottom_bits - top_bits - 1, 0)
+
+  claim top * power(10, shift) <= bottom
+
+  if shift > 0 {
+    tens_within_twos(shift, bottom_bits - top_bits - 1)
+    big.exponents_add(2, top_bits, bottom_bits - top_bits - 1)
+  }
+}
+
+proof fn first_place_is(top: Int, bottom: Int, shift: Int) {
+  require 0 < top, 0 <= shift, bottom <= top * power(10, shift) < 10 * bottom
+  decreases shift
+
+  claim first_place(top, bottom) == shift
+
+  if shift > 0 {
+    prove top < bottom
+    first_place_is(10 * top, bottom, shift - 1)
+  }
+}
+
+// With its first significant digit before the point, a fraction rounds to `significant` digits, or
+// else up to the next power of ten.
+proof fn Probability.rounding_when_shifted(self, shift: Int, significant: Int) {
+  spec shifted = @numerator.value() * power(10, shift)
+  spec unit = power(10, significant - 1)
+  spec bottom = @denominator.value()
+
+  require 0 <= shift, 1 <= significant, bottom <= shifted < 10 * bottom
+
+  claim first_place(@numerator.value(), bottom) == shift
+  claim @rounded_to(shift + significant - 1) == nearest(shifted * unit, bottom)
+  claim unit <= nearest(shifted * unit, bottom) <= power(10, significant)
+
+  first_place_is(@numerator.value(), bottom, shift)
+  big.exponents_add(10, shift, significant - 1)
+  prove @numerator.value() * power(10, shift + significant - 1) == shifted * unit
+  nearest_is_between(shifted * unit, bottom, unit, 10 * unit)
+}
