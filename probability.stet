@@ -98,8 +98,23 @@ fn Probability.leading_to(self, places: Size) -> u64 {
 
 // Returns the fraction in lowest terms, such as "17/35". Certainty is "1/1".
 pub fn Probability.fraction(self) -> Text {
+  claim written_number(result) is some(number) and @is_fraction(number.top, number.bottom)
+
   common = @numerator.gcd(@denominator)
-  "{quotient(@numerator, common)}/{quotient(@denominator, common)}"
+  top = exact_quotient(@numerator, common)
+  bottom = exact_quotient(@denominator, common)
+  text = "{top.decimal()}/{bottom.decimal()}"
+  proof fraction_reads_back(text, top.value(), bottom.value())
+  text
+}
+
+// big.Nat's gcd is only tested, so this checks that it did find a divisor.
+fn exact_quotient(dividend: Nat, divisor: Nat) -> Nat {
+  claim result.value() * divisor.value() == dividend.value()
+
+  division = dividend.div_rem(divisor) else panic("a divisor is never 0 here")
+  if not division.remainder.is_zero() { panic("a common divisor left a remainder") }
+  division.quotient
 }
 
 fn quotient(dividend: Nat, divisor: Nat) -> Nat {

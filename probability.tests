@@ -13,6 +13,12 @@ test "a fraction is shown in lowest terms" {
   expect long_ratio(long.mul(nat(4)), long.mul(nat(6))).fraction() == "2/3"
 }
 
+test "a fraction's two numbers have no common factor" (a: u32, b: u32, factor: u16) {
+  (top, bottom) = (Int(min(a, b)), Int(max(a, b)))
+  p = Probability.of(top * factor, bottom * factor) else return
+  expect p.fraction() == "{top / top.gcd(bottom)}/{bottom / top.gcd(bottom)}"
+}
+
 test "small fractions compare as their cross products do" (a: u8, b: u8, c: u8, d: u8) {
   left = Probability.of(min(a, b), max(a, b)) else return
   right = Probability.of(min(c, d), max(c, d)) else return

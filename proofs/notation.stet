@@ -204,3 +204,16 @@ proof fn Probability.rounding_when_shifted(self, shift: Int, significant: Int) {
   prove @numerator.value() * power(10, shift + significant - 1) == shifted * unit
   nearest_is_between(shifted * unit, bottom, unit, 10 * unit)
 }
+
+proof fn fraction_reads_back(text: Str, top: Int, bottom: Int) {
+  require 0 <= top, 0 <= bottom, text.bytes == decimal(top) + ['/'] + decimal(bottom)
+
+  claim written_number(text) is some(number) and number.top == top and number.bottom == bottom
+
+  decimal_is_digits(top)
+  decimal_is_digits(bottom)
+  prove text.bytes[decimal(top).size] == '/'
+  prove text.bytes.find('/') == decimal(top).size
+  prove text.bytes[..decimal(top).size] == decimal(top)
+    and text.bytes[decimal(top).size + 1..] == decimal(bottom)
+}
