@@ -60,6 +60,7 @@ fn cancel(edit factors: [u64], first: u64, prime: Size) {
   var power = prime, blocks = factors.size / prime
   loop {
     invariant exponent >= 1 and power == prime.power(exponent) and blocks >= 0 and divisions >= 0
+    invariant blocks * power <= count
     invariant divisions + blocks + legendre_sum(blocks, prime) == legendre_sum(count, prime)
     invariant product_value(factors) * prime.power(divisions) == product_value(old factors)
     invariant every i in 0..count {
@@ -85,6 +86,7 @@ fn cancel(edit factors: [u64], first: u64, prime: Size) {
 
     spec divisions += blocks
     if blocks < prime { return }
+    prove blocks / prime * (power * prime) <= blocks * power and power * prime <= blocks * power
     blocks /= prime
     power *= prime
     spec exponent += 1
@@ -137,11 +139,15 @@ inline fn strike_multiples(edit is_composite: [Bool], prime: Size) {
 
 // Multiplies neighboring factors together, for as long as their product fits in a word.
 fn packed(factors: [u64]) -> List<u64> {
+  proved require every factor in factors { factor != 0 }
+
   claim product_value(result) == product_value(factors)
+  claim every word in result { word != 0 }
 
   var words = List<u64>(), word: u64 = 1
   for at, factor in factors {
     invariant product_value(words) * word == product_value(factors[..at])
+    invariant word != 0 and every full in words { full != 0 }
 
     word = word.checked_mul(factor) else {
       words.push(word)
@@ -154,6 +160,7 @@ fn packed(factors: [u64]) -> List<u64> {
 }
 
 fn product(words: [u64]) -> Nat {
+  proved require every word in words { word != 0 }
   decreases words.size
 
   claim result.value() == product_value(words)

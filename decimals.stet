@@ -73,6 +73,8 @@ fn rounded(take dividend: Nat, take divisor: Nat) -> Text {
   spec top = (old dividend).value()
   spec bottom = (old divisor).value()
 
+  proved require bottom > 0
+
   claim result == decimal(nearest(top, bottom))
 
   whole = dividend.to_integer().div_rounded(divisor.to_integer(), :half_even)
@@ -83,17 +85,17 @@ fn rounded(take dividend: Nat, take divisor: Nat) -> Text {
 
 // Puts a point after the first digit, unless that's the only one.
 fn with_point(digits: Str) -> Text {
-  claim if are_digits(digits) {
-    shows_digits(result, digits.size, value_of_digits(digits, 10))
-  }
+  proved require are_digits(digits)
+
+  claim shows_digits(result, digits.size, value_of_digits(digits, 10))
 
   if digits.size == 1 { digits } else { "{digits[..1]}.{digits[1..]}" }
 }
 
 fn with_exponent(digits: Str, tens: Int) -> Text {
-  claim if are_digits(digits) {
-    shows_scientific(result, digits.size, value_of_digits(digits, 10), tens)
-  }
+  proved require are_digits(digits)
+
+  claim shows_scientific(result, digits.size, value_of_digits(digits, 10), tens)
 
   "{with_point(digits)}e{tens}"
 }

@@ -4,6 +4,8 @@ pub module
 
 part definition, proofs/fisher
 
+must only panic explicitly
+
 import ./counting { combinations, factorial }
 import ./hypergeometric { Draw }
 import ./probability
@@ -73,6 +75,7 @@ pub type Alternative = two_sided | greater | less
 // Returns the exact p-value of Fisher's test. The time depends mostly on the smallest of the four
 // margins, and at worst grows with its square.
 pub fn Table.p_value(self, alternative: Alternative = :two_sided) -> Probability {
+  claim terminates
   claim @has_p_value(alternative, result)
 
   // However unlikely the table is, its p-value is never 0.

@@ -7,9 +7,13 @@ import ./urn { Side, Urn }
 
 // A table seen as a draw: of some marked and unmarked things, `drawn` were picked, and `hits` of
 // those were marked. `drawn` is the table's smallest margin. That keeps the numbers short, and it
-// means that there's a table with the same margins for every count of hits from 0 to `drawn`.
+// means that there's a table with the same margins for every count of hits from 0 to `drawn`. The
+// total is that of a table's four counts, each of up to 2^56.
 pub data Draw { drawn: Int, marked: Int, unmarked: Int, hits: Int }
-  where 0 <= hits <= drawn and drawn <= marked and drawn <= unmarked
+  where 0 <= hits <= drawn
+    and drawn <= marked
+    and drawn <= unmarked
+    and unmarked <= (1 << 58) - marked
 
 pub spec fn Draw.urn(self) -> Urn { Urn { drawn: @drawn, marked: @marked, unmarked: @unmarked } }
 
@@ -46,6 +50,9 @@ pub fn Draw.no_likelier(self) -> Probability {
 // Guesses which is less to walk, as if the likelier run were centered on the mean. A wrong guess
 // only costs time.
 fn Draw.has_short_tails(self) -> Bool {
+  require @drawn > 0
+
+  proof quotient_bound(@drawn * @marked, @marked + @unmarked, @drawn)
   mean = Int(i128(@drawn) * @marked / (@marked + @unmarked))
   min(2 * (mean - @hits), @drawn - @hits) > @drawn / 2
 }

@@ -71,7 +71,8 @@ fn decimal_number(text: Str, max_digits: Size) -> (Nat, Nat) fails ParseError {
   prove written is some(number)
     and number.top == digits.value() * power(10, max(tens, 0))
     and number.bottom == power(10, places.size) * power(10, max(-tens, 0))
-  (digits.mul(power_of_ten(max(shift, 0))), power_of_ten(max(-shift, 0)))
+  zeros = Size.of(max(-shift, 0)) else panic("max_digits allows a number too long for any memory")
+  (digits.mul(power_of_ten(max(shift, 0))), power_of_ten(zeros))
 }
 
 fn exponent(text: Str, max_digits: Size) -> Int fails ParseError {

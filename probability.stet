@@ -33,7 +33,15 @@ pub fn Probability.of_long(take numerator: Nat, take denominator: Nat) -> Probab
 
   // This many places give 63 or 64 significant bits, however small the fraction is.
   places = 63 + denominator.bit_length() - numerator.bit_length()
-  leading = quotient(numerator.shl(places), denominator).to_u64() else panic("over 64 leading bits")
+  long_leading = quotient(numerator.shl(places), denominator)
+
+  // So the panic can't be reached.
+  prove long_leading.value() < 1 << 64 by {
+    prove long_leading.value() == top * power(2, places) / bottom
+    leading_fits(top, bottom, places)
+  }
+
+  leading = long_leading.to_u64() else panic("over 64 leading bits")
   Probability { numerator, denominator, leading, places }
 }
 
@@ -118,6 +126,8 @@ fn exact_quotient(dividend: Nat, divisor: Nat) -> Nat {
 }
 
 fn quotient(dividend: Nat, divisor: Nat) -> Nat {
+  proved require divisor.value() > 0
+
   claim result.value() == dividend.value() / divisor.value()
 
   division = dividend.div_rem(divisor) else panic("a divisor is never 0 here")
@@ -136,6 +146,23 @@ proof fn truncation_keeps_order(a: Probability, b: Probability, places: Int) {
   spec unit = power(2, places)
   spec between = b.truncated(places)
   big.at_most_quotient(between, a.numerator.value() * unit, a.denominator.value())
+}
+
+proof fn leading_fits(top: Int, bottom: Int, places: Int) {
+  spec top_bits = big.bit_size(top)
+  spec bottom_bits = big.bit_size(bottom)
+  spec unit = power(2, places)
+
+  require 0 <= top, 0 < bottom, 0 <= places, places == 63 + bottom_bits - top_bits
+
+  claim top * unit / bottom < 1 << 64
+
+  big.bit_size_upper_bound(top)
+  big.bit_size_lower_bound(bottom)
+  big.exponents_add(2, top_bits, places)
+  big.exponents_add(2, 64, bottom_bits - 1)
+  big.power_of_two_is_shift(64)
+  quotient_bound(top * unit, bottom, 1 << 64)
 }
 
 proof fn truncating_twice(top: Int, bottom: Int, places: Int, dropped: Int) {

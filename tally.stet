@@ -40,7 +40,7 @@ pub fn Tally.of(number: Nat) -> Tally {
 
 // Returns the product of some numbers, none of which is 0.
 pub fn Tally.product_of(factors: [u64]) -> Tally {
-  require every factor in factors { factor != 0 }
+  proved require every factor in factors { factor != 0 }
 
   claim result.value() == product_value(factors)
 
