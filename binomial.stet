@@ -23,7 +23,6 @@ pub fn choose(n: Int, k: Int) -> Nat {
   proof product_of_consecutive(factors, first)
   primes = primes_up_to(count)
   for at, prime in primes {
-    invariant factors.size == count and every factor in factors { factor > 0 }
     invariant every later in at..primes.size { has_all_of(factors, first, primes[later]) }
     invariant product_value(factors) * part_of_factorial(count, primes[..at]) == last_numbers
 
@@ -102,7 +101,6 @@ fn primes_up_to(last: Size) -> List<Size> {
     invariant primes == primes_below(min(n, last + 1)) and is_sieved(is_composite, n)
 
     spec before = is_composite
-    proof least_factor_is_prime(n)
     proof even_is_composite(n + 1)
     if not is_composite[n] {
       primes.push(n)
@@ -110,7 +108,6 @@ fn primes_up_to(last: Size) -> List<Size> {
     }
 
     proof sieve_step(before, is_composite, n)
-    prove primes == primes_below(n + 1) and primes == primes_below(n + 2)
   }
 
   primes
@@ -124,17 +121,7 @@ inline fn strike_multiples(edit is_composite: [Bool], prime: Size) {
     is_composite[n] == ((old is_composite)[n] or is_struck_by(n, prime))
   }
 
-  for multiple in prime * prime..is_composite.size by 2 * prime {
-    invariant every n in 0..is_composite.size {
-      is_composite[n] == ((old is_composite)[n] or n < multiple and is_struck_by(n, prime))
-    }
-
-    prove every n in multiple + 1..multiple + 2 * prime { not is_struck_by(n, prime) } by {
-      next_struck(n, multiple, prime)
-    }
-
-    is_composite[multiple] = true
-  }
+  for multiple in prime * prime..is_composite.size by 2 * prime { is_composite[multiple] = true }
 }
 
 // Multiplies neighboring factors together, for as long as their product fits in a word.
@@ -147,7 +134,6 @@ fn packed(factors: [u64]) -> List<u64> {
   var words = List<u64>(), word: u64 = 1
   for at, factor in factors {
     invariant product_value(words) * word == product_value(factors[..at])
-    invariant word != 0 and every full in words { full != 0 }
 
     word = word.checked_mul(factor) else {
       words.push(word)

@@ -22,9 +22,7 @@ pub proof fn combinations_by_factorials(n: Int, k: Int) {
 
   if k > 0 {
     combinations_by_factorials(n - 1, k - 1)
-    prove combinations(n - 1, k - 1) * factorial(k) * factorial(n - k) == k * factorial(n - 1)
     if k < n { combinations_by_factorials(n - 1, k) }
-    prove combinations(n - 1, k) * factorial(k) * factorial(n - k) == (n - k) * factorial(n - 1)
   }
 }
 
@@ -36,26 +34,10 @@ pub proof fn cancel_factor(a: Int, b: Int, factor: Int) {
 
 pub proof fn combinations_are_symmetric(n: Int, k: Int) {
   claim combinations(n, k) == combinations(n, n - k)
-
-  if 0 <= k <= n {
-    combinations_by_factorials(n, k)
-    combinations_by_factorials(n, n - k)
-    cancel_factor(combinations(n, k), combinations(n, n - k), factorial(k) * factorial(n - k))
-  }
 }
 
 pub proof fn choosing_one_more(n: Int, k: Int) {
   require 0 <= k < n
 
   claim combinations(n, k + 1) * (k + 1) == combinations(n, k) * (n - k)
-
-  combinations_by_factorials(n, k)
-  combinations_by_factorials(n, k + 1)
-  prove factorial(k + 1) == (k + 1) * factorial(k)
-    and factorial(n - k) == (n - k) * factorial(n - k - 1)
-  cancel_factor(
-    combinations(n, k + 1) * (k + 1),
-    combinations(n, k) * (n - k),
-    factorial(k) * factorial(n - k - 1),
-  )
 }

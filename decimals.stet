@@ -18,8 +18,6 @@ pub Probability is Shown {
 pub fn Probability.decimal(self, places: Size) -> Text {
   claim shows_digits(result, places + 1, @rounded_to(places))
 
-  spec unit = power(10, places)
-  proof nearest_is_between(@numerator.value() * unit, @denominator.value(), 0, unit)
   proof padding_keeps_value(@rounded_to(places), places + 1)
   digits = rounded(@numerator.mul(power_of_ten(places)), copy @denominator)
   with_point(digits.pad_start(places + 1, '0'))
@@ -49,6 +47,8 @@ pub fn Probability.scientific(self, significant: Digits) -> Text {
   )
   while shifted.compare(@denominator) < 0 {
     invariant shift >= 0 and shifted.value() == @numerator.value() * power(10, shift)
+
+    // So when the loop ends, there's exactly one digit before the point.
     invariant shifted.value() < 10 * @denominator.value()
 
     shifted = shifted.mul(power_of_ten(1))

@@ -109,11 +109,7 @@ pub fn p_values(tables: [Table], alternative: Alternative = :two_sided) -> List<
 
   // This fills a list in place, since the prover can't show what `parallel.map` returns here.
   var found = List.filled(tables.size, Probability.one())
-  found.parallel_each((i, edit p) => {
-    invariant every j in 0..i { tables[j].has_p_value(alternative, found[j]) }
-
-    p = tables[i].p_value(alternative)
-  })
+  found.parallel_each((i, edit p) => { p = tables[i].p_value(alternative) })
 
   found
 }

@@ -35,8 +35,6 @@ pub fn Draw.no_likelier(self) -> Probability {
   }
 
   proof urn.no_likelier_mirrors(@hits)
-  proof urn.range_mirrors(0, @drawn + 1)
-  proof urn.no_likelier_is_a_part(urn.ways(@hits), @drawn + 1)
   all = draw.all_arrangements()
   included = if draw.has_short_tails() {
     draw.in_tails()
@@ -52,7 +50,6 @@ pub fn Draw.no_likelier(self) -> Probability {
 fn Draw.has_short_tails(self) -> Bool {
   require @drawn > 0
 
-  proof quotient_bound(@drawn * @marked, @marked + @unmarked, @drawn)
   mean = Int(i128(@drawn) * @marked / (@marked + @unmarked))
   min(2 * (mean - @hits), @drawn - @hits) > @drawn / 2
 }
@@ -108,7 +105,6 @@ pub fn Draw.at_most(self) -> Probability {
   claim result.is_fraction(urn.ways_in(0, @hits + 1), urn.all_ways())
 
   proof urn.range_mirrors(0, @hits + 1)
-  proof urn.range_mirrors(0, @drawn + 1)
   @mirrored().at_least()
 }
 

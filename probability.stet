@@ -36,10 +36,7 @@ pub fn Probability.of_long(take numerator: Nat, take denominator: Nat) -> Probab
   long_leading = quotient(numerator.shl(places), denominator)
 
   // So the panic can't be reached.
-  prove long_leading.value() < 1 << 64 by {
-    prove long_leading.value() == top * power(2, places) / bottom
-    leading_fits(top, bottom, places)
-  }
+  prove long_leading.value() < 1 << 64 by { leading_fits(top, bottom, places) }
 
   leading = long_leading.to_u64() else panic("over 64 leading bits")
   Probability { numerator, denominator, leading, places }
@@ -161,8 +158,6 @@ proof fn leading_fits(top: Int, bottom: Int, places: Int) {
   big.bit_size_lower_bound(bottom)
   big.exponents_add(2, top_bits, places)
   big.exponents_add(2, 64, bottom_bits - 1)
-  big.power_of_two_is_shift(64)
-  quotient_bound(top * unit, bottom, 1 << 64)
 }
 
 proof fn truncating_twice(top: Int, bottom: Int, places: Int, dropped: Int) {

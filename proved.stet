@@ -61,6 +61,7 @@ pub proof fn no_test_is_passed_over(
         meets_threshold(rows[other].p_value, other + 1, tests, cutoff)
       }
     } by {
+      // The test at j is no smaller than the one at `at`, so it's no smaller than the other either.
       probability.order_is_transitive(rows[j].p_value, rows[at].p_value, rows[other].p_value)
       thresholds_only_loosen(rows[j].p_value, j + 1, rows[other].p_value, other + 1, tests, cutoff)
     }

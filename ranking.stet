@@ -71,13 +71,10 @@ fn in_order(p_values: [Probability]) -> List<Ranked> {
   claim is_ranking_of(result, p_values), has_exact_ranks(result), keeps_ties_in_order(result)
 
   var order = List<Size>.filled_by(p_values.size, index => index)
-  spec unsorted = order
   order.sort_with((a, b) => p_values[a].compare(p_values[b]) < 0)
-  proof permutation_distinct(order, unsorted, index => index)
 
   var rows = List<Ranked>()
   for at, index in order {
-    invariant rows.size == at
     invariant every i in 0..at {
       rows[i].index == order[i] and identical(rows[i].p_value, p_values[order[i]])
     }
@@ -103,11 +100,6 @@ fn in_order(p_values: [Probability]) -> List<Ranked> {
         not p_value.is_below(row.p_value)
           and row.p_value.is_below(p_value)
             == (versus > 0 or row.p_value.is_below(previous.p_value))
-      } by {
-        probability.order_is_transitive(p_value, previous.p_value, row.p_value)
-        probability.order_is_transitive(previous.p_value, row.p_value, p_value)
-        probability.order_is_transitive(row.p_value, previous.p_value, p_value)
-        probability.order_is_transitive(row.p_value, p_value, previous.p_value)
       }
     }
 

@@ -47,10 +47,7 @@ pub fn Tally.product_of(factors: [u64]) -> Tally {
   var limbs = List<u64>()
   limbs.reserve(factors.size + 1)
   limbs.push(1)
-  for at, factor in factors {
-    invariant limbs.size > 0 and limbs[limbs.size - 1] != 0
-    invariant limbs_value(limbs) == product_value(factors[..at])
-
+  for factor in factors {
     carry = multiply_limbs(edit limbs, factor)
     proof big.value_after_push(limbs, carry)
     if carry != 0 { limbs.push(carry) }
@@ -68,16 +65,11 @@ inline fn multiply_limbs(edit limbs: [u64], factor: u64) -> u64 {
 
   var carry: u64 = 0
   for i in 0..limbs.size {
-    invariant limbs[i..] == (old limbs)[i..]
+    // The limbs so far, with the carry above them, are the old ones times the factor.
     invariant limbs_value(limbs[..i]) + weight(i) * carry == limbs_value((old limbs)[..i]) * factor
-    invariant if i > 0 and (old limbs)[i - 1] != 0 and factor != 0 {
-      carry != 0 or limbs[i - 1] != 0
-    }
 
     product = plus(mul_wide(limbs[i], factor), carry)
-    spec before = limbs
     limbs[i] = product.low
-    prove limbs[..i] == before[..i]
     proof big.prefix_value_step(limbs, i)
     proof big.prefix_value_step(old limbs, i)
     proof big.limb_and_carry_value(i, product.low, product.high, (old limbs)[i] * factor + carry)
@@ -100,8 +92,6 @@ pub fn Tally.exceeds(self, other: Tally) -> Bool {
   proof longer_is_larger(other.limbs, @limbs)
   if @limbs.size != other.limbs.size { return @limbs.size > other.limbs.size }
   for i in reverse 0..@limbs.size {
-    invariant @limbs[i..] == other.limbs[i..]
-
     proof top_difference_decides(@limbs, other.limbs, i)
     proof top_difference_decides(other.limbs, @limbs, i)
     if @limbs[i] != other.limbs[i] { return @limbs[i] > other.limbs[i] }
@@ -116,7 +106,6 @@ pub fn Tally.add(edit self, other: Tally) {
   size = other.limbs.size
   @limbs.grow_to(size, 0)
   proof zeros_on_top(@limbs, (old @limbs).size)
-  prove @limbs[..(old @limbs).size] == old @limbs
   proof split_value(@limbs, size)
   carries = add_limbs(edit @limbs[..size], other.limbs)
   proof split_value(@limbs, size)
@@ -147,15 +136,10 @@ fn add_limbs(edit sum: [u64], addend: [u64]) -> Bool {
     invariant carry <= 1 and sum[i..] == (old sum)[i..]
     invariant limbs_value(sum[..i]) + weight(i) * carry
       == limbs_value((old sum)[..i]) + limbs_value(addend[..i])
-    invariant if i > 0 and addend[i - 1] != 0 { carry != 0 or sum[i - 1] != 0 }
 
     wide = plus(plus(U128 { low: sum[i] }, addend[i]), carry)
-    spec before = sum
     sum[i] = wide.low
-    prove sum[..i] == before[..i]
     proof big.prefix_value_step(sum, i)
-    proof big.prefix_value_step(old sum, i)
-    proof big.prefix_value_step(addend, i)
     proof big.limb_and_carry_value(i, wide.low, wide.high, (old sum)[i] + addend[i] + carry)
     carry = wide.high
   }
@@ -179,8 +163,6 @@ pub fn Tally.scale(edit self, times: u64, over: u64) {
   prove is_exact
   if not is_exact { panic("a division that should be exact left a remainder") }
   while @limbs.last() == 0 {
-    invariant limbs_value(@limbs) * over == (old self).value() * times
-
     proof big.prefix_value_step(@limbs, @limbs.size - 1)
     _ = @limbs.pop()
   }
@@ -211,13 +193,15 @@ fn scale_limbs(edit limbs: [u64], times: u64, over: u64) -> Bool {
   spec var digits: List<u64> = [lowest]
   spec unit = 1 << twos
   proof digit_divides(first.low, 0, odd, inverse)
-  proof big.prefix_value_step(old limbs, 0)
-  proof big.limb_place_value(0)
   for i in 1..limbs.size {
     invariant limbs[i..] == (old limbs)[i..] and digits.size == i
     invariant if (old limbs)[i - 1] == 0 { carry == 0 }
+
+    // The digits times `odd` are the product so far, but for what's carried and borrowed.
     invariant limbs_value(digits) * odd + weight(i) * (carry - borrow)
       == limbs_value((old limbs)[..i]) * times
+
+    // The limbs that have been written are the same digits, shifted.
     invariant limbs_value(digits)
       == unit * (limbs_value(limbs[..i - 1]) + weight(i - 1) * (previous >> twos)) + lowest % unit
 

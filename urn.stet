@@ -53,9 +53,7 @@ pub proof fn Urn.range_mirrors(self, from: Int, to: Int) {
 
   if from < to {
     @range_mirrors(from, to - 1)
-    @ways_mirror(to - 1)
     @mirrored().range_splits(@drawn + 1 - to, @drawn + 2 - to, @drawn + 1 - from)
-    prove @mirrored().ways_in(@drawn + 1 - to, @drawn + 2 - to) == @ways(to - 1)
   }
 }
 
@@ -75,12 +73,7 @@ pub proof fn Urn.one_more_hit(self, hits: Int) {
   claim @ways(hits + 1) * ((hits + 1) * (@unmarked - misses + 1))
     == @ways(hits) * ((@marked - hits) * misses)
 
-  counting.choosing_one_more(@marked, hits)
   counting.choosing_one_more(@unmarked, misses - 1)
-  prove @ways(hits) == combinations(@marked, hits) * combinations(@unmarked, misses)
-  prove @ways(hits + 1) == combinations(@marked, hits + 1) * combinations(@unmarked, misses - 1)
-  prove @halfway(hits) * (hits + 1) == @ways(hits) * (@marked - hits)
-  prove @ways(hits + 1) * (@unmarked - misses + 1) == @halfway(hits) * misses
 }
 
 // Vandermonde's identity: over all the counts of hits, the ways add up to one binomial coefficient.
@@ -119,9 +112,6 @@ proof fn Urn.last_unmarked_thing(self, to: Int) {
     if @unmarked > 0 {
       prove combinations(@unmarked, misses)
         == combinations(@unmarked - 1, misses) + combinations(@unmarked - 1, misses - 1)
-      prove @ways(to - 1) == left.ways(to - 1) + picked.ways(to - 1)
-    } else {
-      prove @ways(to - 1) == if misses == 0 { combinations(@marked, @drawn) } else { 0 }
     }
   }
 }
@@ -157,7 +147,6 @@ pub proof fn Urn.no_likelier_mirrors(self, hits: Int) {
 
   claim @mirrored().no_likelier(@drawn - hits) == @no_likelier(hits)
 
-  @ways_mirror(hits)
   @no_likelier_range_mirrors(@ways(hits), @drawn + 1)
 }
 
@@ -168,10 +157,7 @@ proof fn Urn.no_likelier_range_mirrors(self, limit: Int, to: Int) {
   claim @mirrored().no_likelier_in(limit, 0, @drawn + 1)
     == @mirrored().no_likelier_in(limit, 0, @drawn + 1 - to) + @no_likelier_in(limit, 0, to)
 
-  if to > 0 {
-    @no_likelier_range_mirrors(limit, to - 1)
-    @ways_mirror(to - 1)
-  }
+  if to > 0 { @no_likelier_range_mirrors(limit, to - 1) }
 }
 
 // Whether one more hit is likelier.
@@ -186,11 +172,9 @@ pub proof fn Urn.rising_by_ratio(self, hits: Int) {
   claim @rises_at(hits) == (times > over)
   claim (@ways(hits + 1) < @ways(hits)) == (times < over)
 
-  prove over > 0
   if hits < @drawn {
     @one_more_hit(hits)
     counting.cancel_factor(@ways(hits), @ways(hits + 1), over)
-    counting.cancel_factor(over, times, @ways(hits))
   }
 }
 
@@ -202,9 +186,6 @@ proof fn Urn.falls_after(self, hits: Int, later: Int) {
 
   @rising_by_ratio(hits)
   @rising_by_ratio(later)
-  prove (@marked - later) * (@drawn - later) <= (@marked - hits) * (@drawn - hits)
-  prove (later + 1) * (@unmarked - @drawn + later + 1)
-    > (hits + 1) * (@unmarked - @drawn + hits + 1)
 }
 
 // There's one peak: after a count that's no likelier than an earlier one, all are less likely
@@ -249,14 +230,11 @@ pub proof fn Urn.peak_includes_all(self, hits: Int) {
 
   claim @no_likelier(hits) == @all_ways()
 
-  @ways_mirror(hits)
   @ways_mirror(hits - 1)
   prove every other in 0..@drawn + 1 { @ways(other) <= @ways(hits) } by {
     @has_one_peak(hits, hits + 1, other)
     @has_one_peak(other, hits - 1, hits)
   }
-
-  @all_but_run(@ways(hits), 0, 0, @drawn + 1)
 }
 
 // The likelier counts are the run that starts beside this one.
@@ -271,8 +249,6 @@ pub proof fn Urn.run_is_the_rest(self, hits: Int) {
     @has_one_peak(other, hits, hits + 1)
     @has_one_peak(hits, end, other)
   }
-
-  @all_but_run(@ways(hits), hits + 1, end, @drawn + 1)
 }
 
 // The counts that are no likelier are the two tails, which are both walked in the mirror.
@@ -287,7 +263,6 @@ pub proof fn Urn.tails_are_no_likelier(self, hits: Int) {
 
   @ways_mirror(hits)
   @ways_mirror(hits + 1)
-  prove far < near
   prove every other in 0..@drawn + 1 {
     (mirror.ways(other) > mirror.ways(near)) == (far <= other < near)
   } by {
@@ -296,8 +271,6 @@ pub proof fn Urn.tails_are_no_likelier(self, hits: Int) {
   }
 
   mirror.all_but_run(mirror.ways(near), far, near, @drawn + 1)
-  mirror.range_splits(0, far, near)
-  mirror.range_splits(0, near, @drawn + 1)
   @no_likelier_mirrors(hits)
 }
 

@@ -24,10 +24,7 @@ proof fn multiple_of_power(times: Int, prime: Int, exponent: Int) {
 
   claim multiplicity(times * prime.power(exponent), prime) >= exponent
 
-  if exponent > 0 {
-    multiple_of_power(times, prime, exponent - 1)
-    division_is_unique(times * prime.power(exponent), prime, times * prime.power(exponent - 1), 0)
-  }
+  if exponent > 0 { multiple_of_power(times, prime, exponent - 1) }
 }
 
 proof fn block_has_multiple(first: Int, block: Int, prime: Int, exponent: Int) {
@@ -37,8 +34,6 @@ proof fn block_has_multiple(first: Int, block: Int, prime: Int, exponent: Int) {
 
   claim multiplicity(first + block * power + power - 1 - (first - 1) % power, prime) >= exponent
 
-  prove first + block * power + power - 1 - (first - 1) % power
-    == ((first - 1) / power + block + 1) * power
   multiple_of_power((first - 1) / power + block + 1, prime, exponent)
 }
 
@@ -53,12 +48,9 @@ proof fn reducing_again(factor: u64, was: Int, prime: Size, inverse: u64, times:
   prove prime >= 2 and factor % prime == 0
   even_is_composite(prime)
   if prime != 2 {
-    prove (u64(prime) | 1) == prime
-    prove (factor / u64(prime)) *% u64(prime) == factor
     tally.inverse_undoes(factor / u64(prime), inverse, u64(prime))
   }
 
-  prove quotient == factor / prime and quotient > 0
   prove every larger in prime + 1..last + 1 {
     if is_prime(larger) {
       multiplicity(quotient, larger) == multiplicity(factor, larger)
@@ -75,12 +67,7 @@ proof fn product_after_dividing(words: [u64], at: Int, quotient: u64, divisor: I
   claim product_value(words.with_item_at(at, quotient)) * divisor == product_value(words)
 
   spec rest = words[..words.size - 1]
-  if at < rest.size {
-    product_after_dividing(rest, at, quotient, divisor)
-    prove words.with_item_at(at, quotient)[..rest.size] == rest.with_item_at(at, quotient)
-  } else {
-    prove words.with_item_at(at, quotient)[..rest.size] == rest
-  }
+  if at < rest.size { product_after_dividing(rest, at, quotient, divisor) }
 }
 
 proof fn product_of_consecutive(words: [u64], first: Int) {
@@ -101,7 +88,6 @@ proof fn product_splits(words: [u64], at: Int) {
   if at < words.size {
     spec rest = words[..words.size - 1]
     product_splits(rest, at)
-    prove rest[..at] == words[..at] and rest[at..] == words[at..][..rest.size - at]
   }
 }
 
@@ -113,5 +99,4 @@ proof fn quotient_is_combinations(quotient: Int, last_numbers: Int, n: Int, k: I
   claim quotient == combinations(n, k)
 
   counting.combinations_by_factorials(n, k)
-  counting.cancel_factor(quotient, combinations(n, k), factorial(k) * factorial(n - k))
 }

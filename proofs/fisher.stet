@@ -38,14 +38,6 @@ proof fn ways_by_factorials(urn: Urn, hits: Int) {
   counting.combinations_by_factorials(urn.unmarked, misses)
   counting.combinations_by_factorials(urn.marked + urn.unmarked, urn.marked)
   prove urn.ways(hits) == combinations(urn.marked, hits) * combinations(urn.unmarked, misses)
-  prove urn.ways(hits) * (of_marked * of_unmarked)
-    == factorial(urn.marked) * factorial(urn.unmarked)
-  division_is_unique(
-    factorial(urn.marked + urn.unmarked),
-    of_marked * of_unmarked,
-    markings(urn) * urn.ways(hits),
-    0,
-  )
 }
 
 proof fn Table.arrangements_are_ways(self, urn: Urn, hits: Int, other: Int) {
@@ -61,10 +53,6 @@ proof fn Table.arrangements_are_ways(self, urn: Urn, hits: Int, other: Int) {
     == factorial(other) * factorial(urn.unmarked - urn.drawn + other)
   prove factorial(@b - shift) * factorial(@c - shift)
     == factorial(urn.drawn - other) * factorial(urn.marked - other)
-  prove factorial(@a + shift) * factorial(@b - shift) * factorial(@c - shift)
-      * factorial(@d + shift)
-    == factorial(other) * factorial(urn.marked - other)
-      * (factorial(urn.drawn - other) * factorial(urn.unmarked - urn.drawn + other))
 }
 
 proof fn Table.sums_are_ways(self, urn: Urn, hits: Int, alternative: Alternative, to: Int) {
@@ -128,8 +116,6 @@ proof fn counted_ways_mirror(urn: Urn, hits: Int) {
 
   urn.no_likelier_mirrors(hits)
   urn.range_mirrors(0, end)
-  urn.range_mirrors(0, hits + 1)
-  urn.range_mirrors(hits, end)
 }
 
 // Of two tables with the same margins, the likelier has the larger two-sided p-value, and tied ones
@@ -159,7 +145,6 @@ internal proof fn p_values_follow_likelihood(t: Table, u: Table, p: Probability,
       unit * urn.no_likelier(other),
       unit * urn.all_ways(),
     )
-    counting.cancel_factor(urn.no_likelier(hits), urn.no_likelier(other), unit)
   }
 
   if urn.ways(hits) < urn.ways(other) {
@@ -173,7 +158,6 @@ internal proof fn p_values_follow_likelihood(t: Table, u: Table, p: Probability,
   prove (urn.ways(hits) < urn.ways(other)) == (t.cell_factorials(0) > u.cell_factorials(0)) by {
     t.arrangements_are_ways(urn, hits, hits)
     u.arrangements_are_ways(urn, other, other)
-    counting.cancel_factor(urn.ways(hits), urn.ways(other), markings(urn))
     counting.cancel_factor(t.arrangements(0), u.arrangements(0), t.cell_factorials(0))
     counting.cancel_factor(u.cell_factorials(0), t.cell_factorials(0), u.arrangements(0))
   }
@@ -184,10 +168,5 @@ proof fn same_denominator(p: Probability, q: Probability, p_top: Int, q_top: Int
 
   claim p.is_below(q) == (p_top < q_top)
 
-  counting.cancel_factor(
-    p.numerator.value() * q.denominator.value(),
-    q.numerator.value() * p.denominator.value(),
-    bottom,
-  )
   counting.cancel_factor(p_top, q_top, p.denominator.value() * q.denominator.value())
 }

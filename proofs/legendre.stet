@@ -43,10 +43,6 @@ proof fn prime_divides_other_factor(prime: Int, small: Int, n: Int) {
 
   if small > 1 {
     spec smaller = prime % small
-    prove smaller != 0
-    spec times = n * small / prime
-    prove n * smaller == (n - prime / small * times) * prime
-    division_is_unique(n * smaller, prime, n - prime / small * times, 0)
     prime_divides_other_factor(prime, smaller, n)
   }
 }
@@ -58,7 +54,6 @@ proof fn small_factor_keeps_multiplicity(n: Int, small: Int, prime: Int) {
   claim multiplicity(n * small, prime) == multiplicity(n, prime)
 
   if n % prime == 0 {
-    division_is_unique(n * small, prime, n / prime * small, 0)
     small_factor_keeps_multiplicity(n / prime, small, prime)
   } else if n * small % prime == 0 {
     prime_divides_other_factor(prime, small, n)
@@ -80,13 +75,8 @@ proof fn without_least_factor(n: Int, limit: Int) {
     without_least_factor(n, limit - 1)
     spec prime = limit - 1
     if prime < least {
-      division_is_unique(n, n / least, least, 0)
       factor_of_factor(prime, n / least, n)
-      prove multiplicity(n, prime) == 0 and multiplicity(n / least, prime) == 0
-    } else if prime == least {
-      prove prime.power(multiplicity(n, prime))
-        == prime * prime.power(multiplicity(n / least, prime))
-    } else if is_prime(prime) {
+    } else if prime == least {} else if is_prime(prime) {
       small_factor_keeps_multiplicity(n / least, least, prime)
     }
   }
@@ -120,12 +110,7 @@ proof fn legendre_sum_step(n: Int, prime: Int) {
 
   claim legendre_sum(n, prime) == legendre_sum(n - 1, prime) + multiplicity(n, prime)
 
-  if n % prime == 0 {
-    division_is_unique(n - 1, prime, n / prime - 1, prime - 1)
-    legendre_sum_step(n / prime, prime)
-  } else {
-    division_is_unique(n - 1, prime, n / prime, n % prime - 1)
-  }
+  if n % prime == 0 { legendre_sum_step(n / prime, prime) }
 }
 
 proof fn part_of_factorial_step(n: Int, limit: Int) {
@@ -143,7 +128,6 @@ proof fn part_of_factorial_step(n: Int, limit: Int) {
     spec prime = limit - 1
     part_of_factorial_step(n, prime)
     if is_prime(prime) {
-      prove primes_below(limit)[..primes_below(limit).size - 1] == primes_below(prime)
       if n > 0 {
         legendre_sum_step(n, prime)
         power_of_sum(prime, legendre_sum(n - 1, prime), multiplicity(n, prime))

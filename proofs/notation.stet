@@ -7,10 +7,7 @@ proof fn digits_join(high: [u8], low: [u8]) {
   claim value_of_digits(high + low, 10)
     == value_of_digits(high, 10) * power(10, low.size) + value_of_digits(low, 10)
 
-  if low.size > 0 {
-    digits_join(high, low[..low.size - 1])
-    prove (high + low)[..high.size + low.size - 1] == high + low[..low.size - 1]
-  }
+  if low.size > 0 { digits_join(high, low[..low.size - 1]) }
 }
 
 // The point and the exponent can be applied as one shift.
@@ -22,33 +19,13 @@ proof fn one_shift(digits: Int, places: Int, exponent: Int) {
   claim digits * power(10, max(shift, 0)) * (power(10, places) * power(10, max(-exponent, 0)))
     == digits * power(10, max(exponent, 0)) * power(10, max(-shift, 0))
 
-  big.exponents_add(10, places, max(-exponent, 0))
   big.exponents_add(10, max(shift, 0), places + max(-exponent, 0))
-  big.exponents_add(10, max(exponent, 0), max(-shift, 0))
-  prove power(10, max(shift, 0)) * (power(10, places) * power(10, max(-exponent, 0)))
-    == power(10, max(exponent, 0)) * power(10, max(-shift, 0))
 }
 
 proof fn rounding_is_nearest(quotient: Int, top: Int, bottom: Int) {
   require 0 <= top, 0 < bottom, big.is_rounded_quotient(quotient, top, bottom, :half_even)
 
   claim quotient == nearest(top, bottom) and quotient >= 0
-
-  if quotient * bottom <= top {
-    division_is_unique(top, bottom, quotient, top - quotient * bottom)
-  } else {
-    division_is_unique(top, bottom, quotient - 1, top - quotient * bottom + bottom)
-  }
-}
-
-// Rounding doesn't take a number past a whole one.
-proof fn nearest_is_between(top: Int, bottom: Int, low: Int, high: Int) {
-  require 0 <= top, 0 < bottom, low * bottom <= top <= high * bottom
-
-  claim low <= nearest(top, bottom) <= high
-
-  big.at_most_quotient(low, top, bottom)
-  quotient_bound(top, bottom, high)
 }
 
 proof fn digit_count(n: Int, count: Int) {
@@ -66,7 +43,6 @@ proof fn decimal_is_digits(n: Int) {
 
   claim are_digits(decimal(n)) and value_of_digits(decimal(n), 10) == n
 
-  decimal_back(n)
   if n >= 10 { decimal_is_digits(n / 10) }
 }
 
@@ -105,12 +81,9 @@ proof fn leading_digits(n: Int, count: Int) {
   claim are_digits(decimal(n)[..count])
   claim value_of_digits(decimal(n)[..count], 10) == if is_carried { n / 10 } else { n }
 
-  decimal_is_digits(n)
   digit_count(n, count)
   digit_count(n, count + 1)
   if count > 1 { digit_count(n, count - 1) }
-  prove decimal(n).size == count + Int(is_carried)
-  if is_carried { decimal_is_digits(n / 10) }
 }
 
 proof fn power_of_power(base: Int, m: Int, n: Int) {
@@ -180,10 +153,7 @@ proof fn first_place_is(top: Int, bottom: Int, shift: Int) {
 
   claim first_place(top, bottom) == shift
 
-  if shift > 0 {
-    prove top < bottom
-    first_place_is(10 * top, bottom, shift - 1)
-  }
+  if shift > 0 { first_place_is(10 * top, bottom, shift - 1) }
 }
 
 // With its first significant digit before the point, a fraction rounds to `significant` digits, or
@@ -201,19 +171,10 @@ proof fn Probability.rounding_when_shifted(self, shift: Int, significant: Int) {
 
   first_place_is(@numerator.value(), bottom, shift)
   big.exponents_add(10, shift, significant - 1)
-  prove @numerator.value() * power(10, shift + significant - 1) == shifted * unit
-  nearest_is_between(shifted * unit, bottom, unit, 10 * unit)
 }
 
 proof fn fraction_reads_back(text: Str, top: Int, bottom: Int) {
   require 0 <= top, 0 <= bottom, text.bytes == decimal(top) + ['/'] + decimal(bottom)
 
   claim written_number(text) is some(number) and number.top == top and number.bottom == bottom
-
-  decimal_is_digits(top)
-  decimal_is_digits(bottom)
-  prove text.bytes[decimal(top).size] == '/'
-  prove text.bytes.find('/') == decimal(top).size
-  prove text.bytes[..decimal(top).size] == decimal(top)
-    and text.bytes[decimal(top).size + 1..] == decimal(bottom)
 }

@@ -42,10 +42,6 @@ proof fn factor_of_factor(small: Int, middle: Int, n: Int) {
   require 0 < small, 0 < middle, 0 <= n
 
   claim if middle % small == 0 and n % middle == 0 { n % small == 0 }
-
-  if middle % small == 0 and n % middle == 0 {
-    division_is_unique(n, small, n / middle * (middle / small), 0)
-  }
 }
 
 proof fn least_factor_is_prime(n: Int) {
@@ -56,12 +52,8 @@ proof fn least_factor_is_prime(n: Int) {
   claim is_prime(least), is_prime(n) == (least == n)
   claim least == n or least * least <= n
 
-  prove every factor in 2..least { least % factor != 0 } by { factor_of_factor(factor, least, n) }
-  if least < n {
-    prove n / least >= 2
-    division_is_unique(n, n / least, least, 0)
-    prove n / least >= least
-  }
+  prove every factor in 2..least { least % factor != 0 }
+  if least < n { division_is_unique(n, n / least, least, 0) }
 }
 
 proof fn even_is_composite(n: Int) {
@@ -95,21 +87,8 @@ proof fn striking_is_right(n: Int, prime: Int) {
   claim n % 2 == 0 or least_factor(n) != prime + 1
 
   least_factor_is_prime(n)
-  even_is_composite(prime + 1)
   if is_struck_by(n, prime) {
     division_is_unique(n, prime, prime + 2 * ((n - prime * prime) / (2 * prime)), 0)
-    prove prime < n
-  }
-
-  if n % 2 == 1 and not is_prime(n) and least_factor(n) == prime {
-    spec other = n / prime
-    prove other % 2 == 1 by {
-      factor_of_factor(2, other, n)
-      division_is_unique(n, other, prime, 0)
-    }
-
-    prove other >= prime
-    division_is_unique(n - prime * prime, 2 * prime, (other - prime) / 2, 0)
   }
 }
 
@@ -131,17 +110,4 @@ proof fn sieve_step(before: [Bool], after: [Bool], next: Int) {
   } by {
     striking_is_right(n, next)
   }
-}
-
-proof fn next_struck(n: Int, struck: Int, prime: Int) {
-  require is_struck_by(struck, prime), struck < n < struck + 2 * prime
-
-  claim not is_struck_by(n, prime)
-
-  division_is_unique(
-    n - prime * prime,
-    2 * prime,
-    (struck - prime * prime) / (2 * prime),
-    n - struck,
-  )
 }

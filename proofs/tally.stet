@@ -8,27 +8,16 @@ proof fn split_value(limbs: [u64], at: Int) {
   require 0 <= at <= limbs.size
 
   claim limbs_value(limbs) == limbs_value(limbs[..at]) + weight(at) * limbs_value(limbs[at..])
-
-  big.value_of_concat(limbs[..at], limbs[at..])
 }
 
 proof fn zeros_on_top(limbs: [u64], from: Int) {
   require 0 <= from <= limbs.size, every i in from..limbs.size { limbs[i] == 0 }
 
   claim limbs_value(limbs) == limbs_value(limbs[..from])
-
-  split_value(limbs, from)
-  big.value_of_zeros(limbs[from..])
 }
 
 proof fn longer_is_larger(a: [u64], b: [u64]) {
   claim if a.size > b.size and a[a.size - 1] != 0 { limbs_value(a) > limbs_value(b) }
-
-  if a.size > b.size {
-    big.prefix_value_step(a, a.size - 1)
-    big.value_upper_bound(b)
-    big.place_value_of_sum(2 * b.size, 2 * (a.size - 1 - b.size))
-  }
 }
 
 proof fn top_difference_decides(a: [u64], b: [u64], at: Int) {
@@ -59,12 +48,6 @@ pub proof fn inverse_undoes(word: u64, odd: u64, inverse: u64) {
   require odd *% inverse == 1
 
   claim (word *% inverse) *% odd == word
-
-  spec wraps = odd * inverse / (1 << 64)
-  spec more = word * inverse / (1 << 64)
-  prove odd * inverse == wraps * (1 << 64) + 1
-  prove word * inverse == more * (1 << 64) + (word *% inverse)
-  prove (word *% inverse) * odd == (word * wraps - more * odd) * (1 << 64) + word
 }
 
 // A digit of the quotient, times the divisor, is what's left of this limb plus the next borrow.
@@ -76,7 +59,6 @@ proof fn digit_divides(limb: u64, borrow: u64, odd: u64, inverse: u64) {
   claim digit * odd + borrow == limb + (digit.mul_high(odd) +% u64(Int(limb < borrow))) * (1 << 64)
 
   inverse_undoes(limb -% borrow, odd, inverse)
-  big.word_product_splits(digit, odd)
 }
 
 proof fn quotient_step(
@@ -106,9 +88,7 @@ proof fn shifted_limb(low: u64, high: u64, twos: Int) {
   require 0 <= twos < 64
 
   claim ((low >> twos) | ((high <<% 1) <<% (63 - twos))) * (1 << twos)
-      == (low >> twos) * (1 << twos) + (high - (high >> twos) * (1 << twos)) * (1 << 64) by {
-    cases twos
-  }
+    == (low >> twos) * (1 << twos) + (high - (high >> twos) * (1 << twos)) * (1 << 64)
 }
 
 proof fn shift_step(
@@ -132,7 +112,6 @@ proof fn shift_step(
 
   big.value_after_push(digits, digit)
   big.prefix_value_step(limbs, i - 1)
-  big.limb_and_carry_value(i - 1, limbs[i - 1] * unit, next_top * unit - digit, top * unit)
 }
 
 // The division is exact just when nothing is borrowed at the top, or shifted out at the bottom.
@@ -153,14 +132,7 @@ proof fn exact_without_leftovers(
   claim if borrow == 0 and dropped == 0 { quotient * (odd * unit) == scaled }
 
   big.value_upper_bound(digits)
-  prove borrow < odd
-  if borrow == 0 {
-    division_is_unique(scaled, odd * unit, quotient, odd * dropped)
-  } else if scaled % (odd * unit) == 0 {
-    spec multiple = limbs_value(digits) - scaled / (odd * unit) * unit
-    division_is_unique(borrow * weight(digits.size), odd, multiple, 0)
-    big.cancel_radix(borrow, 0, digits.size, odd)
-  }
+  if borrow != 0 and scaled % (odd * unit) == 0 { big.cancel_radix(borrow, 0, digits.size, odd) }
 }
 
 // After this many of Newton's steps, the inverse is right modulo this.
@@ -180,7 +152,6 @@ proof fn first_guess(odd: u64) {
   claim if odd % 2 == 1 { odd * guess % 32 == 1 }
 
   prove if odd % 2 == 1 { (odd % 32) * (guess % 32) % 32 == 1 } by bits
-  prove odd * guess == 32 * (odd / 32 * guess + odd % 32 * (guess / 32)) + (odd % 32) * (guess % 32)
 }
 
 proof fn newton_step(odd: u64, inverse: u64, step: Int) {
@@ -188,15 +159,11 @@ proof fn newton_step(odd: u64, inverse: u64, step: Int) {
 
   spec next = inverse *% (2 -% odd *% inverse)
 
-  claim if odd * inverse % right_after(step) == 1 { odd * next % right_after(step + 1) == 1 } by {
-    cases step
-  }
+  claim if odd * inverse % right_after(step) == 1 { odd * next % right_after(step + 1) == 1 }
 
   spec correction = 2 -% odd *% inverse
   spec wraps = (correction - 2 + odd * inverse) / (1 << 64)
   spec more = inverse * correction / (1 << 64)
-  prove correction == 2 - odd * inverse + wraps * (1 << 64)
-  prove next == inverse * correction - more * (1 << 64)
   spec error = odd * inverse - 1
   prove odd * next == 1 - error * error + (odd * inverse * wraps - odd * more) * (1 << 64)
   spec blocks = error / right_after(step)
