@@ -76,7 +76,7 @@ proof fn without_least_factor(n: Int, limit: Int) {
     spec prime = limit - 1
     if prime < least {
       factor_of_factor(prime, n / least, n)
-    } else if prime == least {} else if is_prime(prime) {
+    } else if prime > least and is_prime(prime) {
       small_factor_keeps_multiplicity(n / least, least, prime)
     }
   }
