@@ -15,6 +15,9 @@
 5. The ranking has every test once, smallest p-value first, and no test passes while one with a
    smaller or equal p-value fails.
 6. The digits that are displayed are the exact fraction's, rounded once.
+7. A cutoff that's read from text is exactly the number that was written.
+8. A batch gives each table its own p-value, in order.
+9. Only exactly equal p-values share a rank, whatever digits are displayed.
 
 ## Other rules
 - A table with an empty row or column is the only one with its margins, so its p-value is 1.

@@ -63,24 +63,54 @@ memory in proportion to it. So a short row beside counts of billions is quick, b
 margins are all in the billions will run out of memory. Nothing limits that for you.
 
 ## What's proved
-These hold for every call that returns.
+These hold for every call that returns. They rely on the claims of Stet's own `big` and `std`.
+
+**P-values.** definition.stet says what one is, from factorials and with none of the code's
+shortcuts. The proof reaches from there down to the long-integer arithmetic.
+- A p-value is exactly the share of all the arrangements that's behind the tables that count. For
+  the two-sided test, those are the tables with the same margins that are no likelier than the
+  observed one, so a tie is always included and a likelier table never is. The one-sided tests are
+  exact too.
+- It's never 0, and never more than 1.
+- Of two tables with the same margins, the less likely has the smaller two-sided p-value, and tied
+  ones have the same.
 - Swapping rows, swapping columns or transposing never changes the two-sided result.
-- Every probability is from 0 to 1, and `compare` orders two of them as their exact fractions do.
-- A ranking has every test once, with its own p-value.
-- A test passes exactly when it, or one ranked after it, has p <= place / tests * cutoff, in exact
-  fractions, where places count from 1.
-- No test passes with a p-value over the cutoff, or while one with a smaller or equal p-value fails.
+- `p_values` gives each table its own p-value, in order.
 - `of_overlap` accepts exactly the possible counts, for a universe of up to 2^56, and its table has
   the overlap and the margins that were given.
 
+**Ranking.** What's said of a ranking relies on its order, which is checked on every call.
+- `compare` orders two probabilities as their exact fractions do.
+- A ranking has every test once, with its own p-value.
+- A test's `rank` is one more than the number of exactly smaller p-values, so only equal ones share
+  it.
+- A test passes exactly when it, or one ranked after it, has p <= place / tests * cutoff, in exact
+  fractions, where places count from 1.
+- No test passes with a p-value over the cutoff, or while one with a smaller or equal p-value fails.
+
+**Reading and writing.** notation.stet says what number a text stands for.
+- `parse` accepts exactly the decimals and fractions from 0 to 1 that are within `max_digits`, and
+  gives the number that was written. `Probability.of` does the same for two integers.
+- `decimal`, `scientific` and a probability in a string show the exact fraction, rounded once to the
+  nearest, with ties to even, and with the right number of digits and the right exponent.
+
+**Returning.** `p_value` always ends, its divisions leave no remainder, and the tables that it adds
+up never outnumber all of them. Nowhere in the package's own code can an index be out of range, a
+divisor be 0 or arithmetic overflow, apart from counters that go up by 1. Nothing is proved about
+time or memory, so a call can still be too large for any memory, or panic at one of the checks
+below.
+
 ## What's checked on every call
-A ranking is in order, each step's division leaves no remainder, and the tables that were added up
-don't outnumber all of them. Only a bug could break one of those, and the call would then panic.
+Only a bug could break one of these, and the call would then panic.
+- A ranking is in order, and equal p-values are in the order in which they were given. The sort
+  itself isn't proved.
+- `fraction` divides both numbers by a true common factor. Given that, it's proved to write the same
+  number.
 
 ## What's only tested
-- The p-values themselves, including that tied tables are always counted and that none is 0. They're
-  compared with a plain version on every table with counts under 8, on generated ones and on ties and
-  near ties. test/real_size.stet compares 60,000 p-values and four very large tables with answers
-  from Python.
-- Reading and writing fractions and decimals.
-- The `rank` numbers, and the order among equal p-values.
+- That `fraction` is in lowest terms, since `big`'s greatest common divisor isn't proved.
+- That the two checks above always pass.
+- Which error `parse` gives for a text that it refuses, and the wording of the messages.
+- That the definition itself is Fisher's test. The p-values are compared with a plain version on
+  every table with counts under 8, on generated ones and on ties and near ties. test/real_size.stet
+  compares 60,000 p-values and four very large tables with answers from Python.
