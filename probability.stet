@@ -70,9 +70,22 @@ pub spec fn Probability.is_below(self, other: Probability) -> Bool {
   @numerator.value() * other.denominator.value() < other.numerator.value() * @denominator.value()
 }
 
+// Whether two fractions differ by over 1 part in 2^62 of their distance from 0 or 1, whichever is
+// nearest. 0 and 1 themselves are left out.
+spec fn Probability.is_far_from(self, other: Probability) -> Bool {
+  whole = @denominator.value() * other.denominator.value()
+  mine = @numerator.value() * other.denominator.value()
+  theirs = other.numerator.value() * @denominator.value()
+  (low, high) = (min(mine, theirs), max(mine, theirs))
+  0 < min(low, whole - high) < (high - low) * (1 << 62)
+}
+
 // Returns -1, 0 or 1, as this probability is less than, equal to or greater than `other`.
 pub fn Probability.compare(self, other: Probability) -> Int {
   claim result == if @is_below(other) { -1 } else if other.is_below(self) { 1 } else { 0 }
+
+  // A sort makes many comparisons, so only a near tie may cost a long multiplication.
+  claim if @is_far_from(other) { Nat.mul never called }
 
   places = min(@places, other.places)
   mine = @leading_to(places)
