@@ -8,15 +8,24 @@ import big { Nat, power }
 pub type Probability {
   pub readonly numerator: Nat,
   pub readonly denominator: Nat,
-  // The fraction's first `places` binary places, as a whole number. These settle most comparisons.
+  is_over_half: Bool,
+  // The first `places` binary places of its distance from 0 or 1, whichever is nearer, as a whole
+  // number. These settle most comparisons, even among one-sided p-values that are all but 1.
   leading: u64,
   places: Size,
 }
   claim 0 < @denominator.value() and @numerator.value() <= @denominator.value()
+  claim @is_over_half == (2 * @numerator.value() > @denominator.value())
   claim @leading == @truncated(@places)
+  claim @leading >= 1 << 62 or @distance() == 0
+
+// The numerator of the distance from 0 or 1, whichever is nearer.
+spec fn Probability.distance(self) -> Int {
+  min(@numerator.value(), @denominator.value() - @numerator.value())
+}
 
 spec fn Probability.truncated(self, places: Int) -> Int {
-  @numerator.value() * power(2, places) / @denominator.value()
+  @distance() * power(2, places) / @denominator.value()
 }
 
 // Returns numerator / denominator, or none if that isn't a number from 0 to 1.
@@ -29,17 +38,21 @@ pub fn Probability.of_long(take numerator: Nat, take denominator: Nat) -> Probab
     p.numerator.value() == top and p.denominator.value() == bottom
   }
 
-  if denominator.is_zero() or numerator.compare(denominator) > 0 { return none }
+  if denominator.is_zero() { return none }
+  rest = try denominator.checked_sub(numerator)
+  is_over_half = numerator.compare(rest) > 0
+  distance = if is_over_half { rest } else { numerator }
 
-  // This many places give 63 or 64 significant bits, however small the fraction is.
-  places = 63 + denominator.bit_length() - numerator.bit_length()
-  long_leading = quotient(numerator.shl(places), denominator)
+  // This many places give 63 or 64 significant bits, however small the distance is.
+  places = 63 + denominator.bit_length() - distance.bit_length()
+  long_leading = quotient(distance.shl(places), denominator)
 
   // So the panic can't be reached.
-  prove long_leading.value() < 1 << 64 by { leading_fits(top, bottom, places) }
+  proof leading_fits(distance.value(), bottom, places)
+  prove long_leading.value() < 1 << 64
 
   leading = long_leading.to_u64() else panic("over 64 leading bits")
-  Probability { numerator, denominator, leading, places }
+  Probability { numerator, denominator, is_over_half, leading, places }
 }
 
 // Returns numerator / denominator, or none unless 0 <= numerator <= denominator and 0 <
@@ -57,7 +70,13 @@ pub fn Probability.of(numerator: Int, denominator: Int) -> Probability? {
 pub fn Probability.one() -> Probability {
   claim result.is_fraction(1, 1)
 
-  Probability { numerator: Nat.from_u64(1), denominator: Nat.from_u64(1), leading: 1, places: 0 }
+  Probability {
+    numerator: Nat.from_u64(1),
+    denominator: Nat.from_u64(1),
+    is_over_half: true,
+    leading: 0,
+    places: 0,
+  }
 }
 
 // Whether this is exactly top / bottom, for use in claims.
@@ -87,14 +106,22 @@ pub fn Probability.compare(self, other: Probability) -> Int {
   // A sort makes many comparisons, so only a near tie may cost a long multiplication.
   claim if @is_far_from(other) { Nat.mul never called }
 
+  if @is_over_half != other.is_over_half {
+    return if @is_over_half { 1 } else { -1 }
+  }
+
   places = min(@places, other.places)
   mine = @leading_to(places)
   theirs = other.leading_to(places)
   if mine != theirs {
     proof truncation_keeps_order(self, other, places)
     proof truncation_keeps_order(other, self, places)
-    return if mine < theirs { -1 } else { 1 }
+
+    // Over a half, the one that's nearer to its end is the larger.
+    return if (mine < theirs) == @is_over_half { 1 } else { -1 }
   }
+
+  proof same_truncation_is_near(self, other, places)
 
   // Most ties are between tables that have the same margins, and so the same denominator.
   if @denominator.compare(other.denominator) == 0 { return @numerator.compare(other.numerator) }
@@ -108,7 +135,7 @@ fn Probability.leading_to(self, places: Size) -> u64 {
   claim result == @truncated(places)
 
   dropped = @places - places
-  proof truncating_twice(@numerator.value(), @denominator.value(), places, dropped)
+  proof truncating_twice(@distance(), @denominator.value(), places, dropped)
   proof big.power_of_two_is_shift(min(dropped, 64))
   proof big.power_of_two_is_monotonic(min(dropped, 64), dropped)
   if dropped < 64 { @leading >> dropped } else { 0 }
@@ -150,12 +177,43 @@ pub proof fn order_is_transitive(a: Probability, b: Probability, c: Probability)
 }
 
 proof fn truncation_keeps_order(a: Probability, b: Probability, places: Int) {
-  claim if a.truncated(places) < b.truncated(places) { a.is_below(b) }
+  claim if a.truncated(places) < b.truncated(places) {
+    a.distance() * b.denominator.value() < b.distance() * a.denominator.value()
+  }
 
-  // a < between / unit <= b
+  // a's distance < between / unit <= b's distance
   spec unit = power(2, places)
   spec between = b.truncated(places)
-  big.at_most_quotient(between, a.numerator.value() * unit, a.denominator.value())
+  big.at_most_quotient(between, a.distance() * unit, a.denominator.value())
+}
+
+// Two fractions that have the same 63 leading bits are a near tie.
+proof fn same_truncation_is_near(a: Probability, b: Probability, places: Int) {
+  require a.is_over_half == b.is_over_half, a.truncated(places) == b.truncated(places)
+  require a.truncated(places) >= 1 << 62 or a.distance() == 0 or b.distance() == 0
+
+  claim not a.is_far_from(b)
+
+  if a.distance() > 0 and b.distance() > 0 {
+    spec unit = power(2, places)
+    spec (a_bottom, b_bottom) = (a.denominator.value(), b.denominator.value())
+    same_quotient_is_near(a.distance(), a_bottom, b.distance(), b_bottom, unit)
+    same_quotient_is_near(b.distance(), b_bottom, a.distance(), a_bottom, unit)
+  }
+}
+
+proof fn same_quotient_is_near(a: Int, a_bottom: Int, b: Int, b_bottom: Int, unit: Int) {
+  spec shared = a * unit / a_bottom
+
+  require 0 < a, 0 < a_bottom, 0 < b, 0 < b_bottom, 0 < unit
+  require shared == b * unit / b_bottom, shared >= 1 << 62
+
+  claim (b * a_bottom - a * b_bottom) * (1 << 62) <= a * b_bottom
+
+  prove shared * a_bottom <= a * unit
+  prove b * unit < (shared + 1) * b_bottom
+  prove (shared * a_bottom) * (b * unit) <= (a * unit) * ((shared + 1) * b_bottom)
+  prove shared * (b * a_bottom) <= (shared + 1) * (a * b_bottom)
 }
 
 proof fn leading_fits(top: Int, bottom: Int, places: Int) {
@@ -166,11 +224,19 @@ proof fn leading_fits(top: Int, bottom: Int, places: Int) {
   require 0 <= top, 0 < bottom, 0 <= places, places == 63 + bottom_bits - top_bits
 
   claim top * unit / bottom < 1 << 64
+  claim top * unit / bottom >= 1 << 62 or top == 0
 
   big.bit_size_upper_bound(top)
   big.bit_size_lower_bound(bottom)
   big.exponents_add(2, top_bits, places)
   big.exponents_add(2, 64, bottom_bits - 1)
+  if top > 0 {
+    big.bit_size_lower_bound(top)
+    big.bit_size_upper_bound(bottom)
+    big.exponents_add(2, top_bits - 1, places)
+    big.exponents_add(2, 62, bottom_bits)
+    big.at_most_quotient(1 << 62, top * unit, bottom)
+  }
 }
 
 proof fn truncating_twice(top: Int, bottom: Int, places: Int, dropped: Int) {

@@ -36,6 +36,30 @@ test "tiny fractions compare as their cross products do" (
   expect left.compare(right) == nat(a).mul(right.denominator).compare(nat(b).mul(left.denominator))
 }
 
+test "fractions near 1 compare as their cross products do" (
+  a: u8,
+  b: u8,
+  shift: u8,
+  other_shift: u8,
+) {
+  left = short_of_one(a, nat(255).shl(shift))
+  right = short_of_one(b, nat(257).shl(other_shift))
+  expect left.compare(right) == nat(b).mul(left.denominator).compare(nat(a).mul(right.denominator))
+  expect left.compare(Probability.one()) == -Int(a).sign()
+}
+
+fn short_of_one(gap: Int, denominator: Nat) -> Probability {
+  long_ratio(denominator.checked_sub(nat(gap)) else panic("too wide a gap"), denominator)
+}
+
+test "fractions on both sides of a half are told apart" {
+  long = nat(10).pow(400)
+  odd = long.add(long).add(nat(1))
+  rising = [long_ratio(long, odd), ratio(1, 2), long_ratio(long.add(nat(1)), odd)]
+  (i, j) = (each(0..3), each(0..3))
+  expect rising[i].compare(rising[j]) == (i - j).sign()
+}
+
 test "fractions that agree for 400 digits are told apart" {
   long = nat(10).pow(400)
   third = long_ratio(long, long.mul(nat(3)))
