@@ -90,13 +90,13 @@ pub spec fn Probability.is_below(self, other: Probability) -> Bool {
 }
 
 // Whether two fractions differ by over 1 part in 2^62 of their distance from 0 or 1, whichever is
-// nearest. 0 and 1 themselves are left out.
+// nearest.
 spec fn Probability.is_far_from(self, other: Probability) -> Bool {
   whole = @denominator.value() * other.denominator.value()
   mine = @numerator.value() * other.denominator.value()
   theirs = other.numerator.value() * @denominator.value()
   (low, high) = (min(mine, theirs), max(mine, theirs))
-  0 < min(low, whole - high) < (high - low) * (1 << 62)
+  min(low, whole - high) < (high - low) * (1 << 62)
 }
 
 // Returns -1, 0 or 1, as this probability is less than, equal to or greater than `other`.
@@ -110,9 +110,14 @@ pub fn Probability.compare(self, other: Probability) -> Int {
     return if @is_over_half { 1 } else { -1 }
   }
 
+  // Only 0 and 1 have no leading bits, and cutting down the other's would hide that it has some.
   places = min(@places, other.places)
-  mine = @leading_to(places)
-  theirs = other.leading_to(places)
+  (mine, theirs) = if @leading == 0 or other.leading == 0 {
+    (@leading, other.leading)
+  } else {
+    (@leading_to(places), other.leading_to(places))
+  }
+
   if mine != theirs {
     proof truncation_keeps_order(self, other, places)
     proof truncation_keeps_order(other, self, places)
@@ -190,7 +195,7 @@ proof fn truncation_keeps_order(a: Probability, b: Probability, places: Int) {
 // Two fractions that have the same 63 leading bits are a near tie.
 proof fn same_truncation_is_near(a: Probability, b: Probability, places: Int) {
   require a.is_over_half == b.is_over_half, a.truncated(places) == b.truncated(places)
-  require a.truncated(places) >= 1 << 62 or a.distance() == 0 or b.distance() == 0
+  require a.truncated(places) >= 1 << 62 or a.distance() == 0 and b.distance() == 0
 
   claim not a.is_far_from(b)
 
