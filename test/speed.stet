@@ -36,4 +36,29 @@ fn check_ranking_near_one() {
   )
 }
 
-fn main() { check_ranking_near_one() }
+// A list of cheap tables with 16 costly ones, which begin at 0 and are `apart` from each other.
+fn batch(apart: Size) -> List<Table> {
+  var tables = List.filled(20_000, Table { a: 3, b: 1, c: 1, d: 3 })
+  for i in 0..16 {
+    tables[i * apart] = Table { a: 10_100, b: 9_900, c: 9_900, d: 10_101 }
+  }
+
+  tables
+}
+
+// Costly tables are side by side whenever the categories are listed by size.
+fn check_sharing_among_cores() {
+  side_by_side = batch(apart: 1)
+  spread_out = batch(apart: 1_250)
+  check_times(
+    "a batch with its costly tables side by side",
+    at_most: 2,
+    () => fisher.p_values(side_by_side, :greater),
+    () => fisher.p_values(spread_out, :greater),
+  )
+}
+
+fn main() {
+  check_ranking_near_one()
+  check_sharing_among_cores()
+}
