@@ -109,7 +109,12 @@ pub fn p_values(tables: [Table], alternative: Alternative = :two_sided) -> List<
 
   // This fills a list in place, since the prover can't show what `parallel.map` returns here.
   var found = List.filled(tables.size, Probability.one())
-  found.parallel_each((i, edit p) => { p = tables[i].p_value(alternative) })
+
+  // A single loop gives each core long runs of neighbors, and one run may hold all the costly
+  // tables. Idle cores join an inner loop, which is short enough to be shared table by table.
+  found.parallel_chunks(256, (start, edit block) => {
+    block.parallel_each((i, edit p) => { p = tables[start + i].p_value(alternative) })
+  })
 
   found
 }
