@@ -1,4 +1,5 @@
 // Times two jobs that should cost about the same, so that the machine's own speed doesn't matter.
+import cores
 import fisher { Probability, Table }
 
 // Each job's best time is used, since other scripts run beside this one.
@@ -59,6 +60,8 @@ fn check_sharing_among_cores() {
 }
 
 fn main() {
+  // With a core for each costly table, the times would mostly measure how soon the cores wake.
+  cores.at_most(4)
   check_ranking_near_one()
   check_sharing_among_cores()
 }
