@@ -5,6 +5,12 @@
   Hochberg's, as R's `p.adjust(method = "BH")` does. A p-value exactly on its threshold passes.
 - SPEC.md describes only the two-sided test, but "unusually rich" is a one-sided question. The
   package offers both, and the test is two-sided unless the caller asks otherwise.
+- Should a table that's too large be refused? SPEC.md sets no limit, so none is. One whose margins
+  are all in the billions runs out of memory, which ends the caller's program and loses the rest of
+  its batch. The alternative is a limit that the caller can raise, and a `p_value` that can fail.
+- Do one-sided tests have to be quick when every margin is near a million? Stepping from table to
+  table, as SPEC.md asks, takes about a minute there for an ordinary p-value, where the two-sided
+  test takes 0.3 s. Anything faster would need another way of adding up the tables.
 
 ## Rules that must always hold
 1. A p-value is the exact fraction, however small it is. It's never 0, and never more than 1.

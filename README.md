@@ -48,19 +48,21 @@ demo/main.stet is a longer example. To try it: `stet build demo/main.stet -o tmp
 ## Speed
 The package steps from one table to the next by a small multiplication and an exact division, done in
 one pass over a long integer. It walks either the tables that count or those that don't, whichever
-seem fewer, since their total is known. These times are for one core, and all but the last two come
-from bench/main.stet.
+seem fewer, since their total is known. These times are for one core, and all but the last three
+come from bench/main.stet.
 
 | Work | Time |
 |-|-|
 | 20,000 categories against a list of 1,000 genes out of 20,000 | 0.2 s, and 0.02 s to rank |
 | One table with margins of 50,000 | 2 ms to 0.2 s |
 | One table with margins of 1,000,000 and p = 0.05, two-sided | 0.3 s |
-| The same with p = 10^-113625, which is about the worst case | 73 s, in 14 MB |
+| The same table, one-sided | 58 s |
+| Those margins with p = 10^-113625, two-sided, which is about the worst case | 73 s, in 14 MB |
 
 The cost depends mostly on the smallest of the four margins. Time grows at worst with its square, and
 memory in proportion to it. So a short row beside counts of billions is quick, but a table whose
-margins are all in the billions will run out of memory. Nothing limits that for you.
+margins are all in the billions will run out of memory, which ends your program. Nothing limits that
+for you. `fraction` can take longer than the test did: 3 s at margins of 1,000,000.
 
 ## What's proved
 These hold for every call that returns. They rely on the claims of Stet's own `big` and `std`.
@@ -80,7 +82,8 @@ shortcuts. The proof reaches from there down to the long-integer arithmetic.
   the overlap and the margins that were given.
 
 **Ranking.** What's said of a ranking relies on its order, which is checked on every call.
-- `compare` orders two probabilities as their exact fractions do.
+- `compare` orders two probabilities as their exact fractions do. It multiplies long integers only
+  for a near tie, where they differ by at most 1 part in 2^62 of their distance from 0 or 1.
 - A ranking has every test once, with its own p-value.
 - A test's `rank` is one more than the number of exactly smaller p-values, so only equal ones share
   it.
@@ -96,8 +99,8 @@ shortcuts. The proof reaches from there down to the long-integer arithmetic.
 
 **Returning.** `p_value` always ends, its divisions leave no remainder, and the tables that it adds
 up never outnumber all of them. Nowhere in the package's own code can an index be out of range, a
-divisor be 0 or arithmetic overflow, apart from counters that go up by 1. Nothing is proved about
-time or memory, so a call can still be too large for any memory, or panic at one of the checks
+divisor be 0 or arithmetic overflow, apart from counters that go up by 1. No limit on time or
+memory is proved, so a call can still be too large for any memory, or panic at one of the checks
 below.
 
 ## What's checked on every call
@@ -110,6 +113,8 @@ Only a bug could break one of these, and the call would then panic.
 ## What's only tested
 - That `fraction` is in lowest terms, since `big`'s greatest common divisor isn't proved.
 - That the two checks above always pass.
+- That p-values near 1 are ranked about as fast as others, and that a batch's costly tables are
+  shared among the cores. test/speed.stet times both.
 - Which error `parse` gives for a text that it refuses, and the wording of the messages.
 - That the definition itself is Fisher's test. The p-values are compared with a plain version on
   every table with counts under 8, on generated ones and on ties and near ties. test/real_size.stet
