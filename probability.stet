@@ -46,9 +46,9 @@ pub fn Probability.of_long(take numerator: Nat, take denominator: Nat) -> Probab
   // This many places give 63 or 64 significant bits, however small the distance is.
   places = 63 + denominator.bit_length() - distance.bit_length()
   long_leading = quotient(distance.shl(places), denominator)
+  proof leading_fits(distance.value(), bottom, places)
 
   // So the panic can't be reached.
-  proof leading_fits(distance.value(), bottom, places)
   prove long_leading.value() < 1 << 64
 
   leading = long_leading.to_u64() else panic("over 64 leading bits")
@@ -216,9 +216,6 @@ proof fn same_quotient_is_near(a: Int, a_bottom: Int, b: Int, b_bottom: Int, uni
   claim (b * a_bottom - a * b_bottom) * (1 << 62) <= a * b_bottom
 
   prove shared * a_bottom <= a * unit
-  prove b * unit < (shared + 1) * b_bottom
-  prove (shared * a_bottom) * (b * unit) <= (a * unit) * ((shared + 1) * b_bottom)
-  prove shared * (b * a_bottom) <= (shared + 1) * (a * b_bottom)
 }
 
 proof fn leading_fits(top: Int, bottom: Int, places: Int) {
@@ -235,13 +232,6 @@ proof fn leading_fits(top: Int, bottom: Int, places: Int) {
   big.bit_size_lower_bound(bottom)
   big.exponents_add(2, top_bits, places)
   big.exponents_add(2, 64, bottom_bits - 1)
-  if top > 0 {
-    big.bit_size_lower_bound(top)
-    big.bit_size_upper_bound(bottom)
-    big.exponents_add(2, top_bits - 1, places)
-    big.exponents_add(2, 62, bottom_bits)
-    big.at_most_quotient(1 << 62, top * unit, bottom)
-  }
 }
 
 proof fn truncating_twice(top: Int, bottom: Int, places: Int, dropped: Int) {
