@@ -21,7 +21,7 @@ pub type Digits = probability.Digits
 // Why `Probability.parse` refused a text.
 pub type ParseError = probability.ParseError
 
-// One test's place in a ranking, and whether it passes the cutoff.
+// One test's place in a ranking, its adjusted p-value, and whether that passes the cutoff.
 pub type Ranked = ranking.Ranked
 
 // A table of counts, whose top row is `a b` and whose bottom row is `c d`.
@@ -119,9 +119,10 @@ pub fn p_values(tables: [Table], alternative: Alternative = :two_sided) -> List<
   found
 }
 
-// Ranks tests by their p-values, smallest first, and marks those that pass Benjamini and Hochberg's
-// procedure with `cutoff` as the false discovery rate. Give it every test that was run, since the
-// thresholds depend on how many there were. Ties stay in the order given.
+// Ranks tests by their p-values, smallest first, and adjusts those by Benjamini and Hochberg's
+// procedure. A test passes if its adjusted p-value is at most `cutoff`, the false discovery rate.
+// Give it every test that was run, since the adjustment depends on how many there were. Ties stay
+// in the order given.
 pub fn rank(tests: [Probability], cutoff: Probability) -> List<Ranked> {
   claim ranking.is_ranking_of(result, tests)
   claim ranking.has_exact_ranks(result), ranking.keeps_ties_in_order(result)

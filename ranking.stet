@@ -1,4 +1,5 @@
-// Ranks many tests, and applies Benjamini and Hochberg's false discovery cutoff.
+// Ranks many tests, adjusts their p-values by Benjamini and Hochberg's procedure, and applies a
+// false discovery cutoff.
 import big { Nat }
 import ./probability { Probability }
 
@@ -9,6 +10,9 @@ pub data Ranked {
   // 1 for the smallest p-value. Equal p-values share a rank, as in 1, 2, 2, 4.
   rank: Size,
   p_value: Probability,
+  // The least p * tests / place, over this test and all those after it. It's shared, since
+  // thousands of rows can take theirs from one test whose fraction is very long.
+  adjusted: Frozen<Probability>,
   passes: Bool,
 }
 
@@ -61,18 +65,38 @@ pub fn rank(p_values: [Probability], cutoff: Probability) -> List<Ranked> {
   claim applies_cutoff(result, cutoff)
 
   var rows = in_order(p_values)
-  passing = passing_count(rows, cutoff)
-  for at, edit row in rows { row.passes = at < passing }
+
+  // The last test's p * tests / place is its p-value, so starting from 1 hides nothing.
+  var least = Frozen.of(Probability.one())
+  for at, edit row in reverse rows {
+    if scaled(row.p_value, p_values.size, at + 1) is some(own) and own.compare(least) < 0 {
+      least = Frozen.of(own)
+    }
+
+    row.adjusted = least
+    row.passes = least.compare(cutoff) <= 0
+  }
+
   rows
 }
 
-// Sorts and numbers the tests. Ties stay in the order given.
+// Returns p * tests / place, or none if that's over 1.
+fn scaled(p: Probability, tests: Size, place: Size) -> Probability? {
+  Probability.of_long(
+    p.numerator.mul(Nat.from_u64(u64(tests))),
+    p.denominator.mul(Nat.from_u64(u64(place))),
+  )
+}
+
+// Sorts and numbers the tests, and leaves `adjusted` and `passes` for `rank` to fill in. Ties stay
+// in the order given.
 fn in_order(p_values: [Probability]) -> List<Ranked> {
   claim is_ranking_of(result, p_values), has_exact_ranks(result), keeps_ties_in_order(result)
 
   var order = List<Size>.filled_by(p_values.size, index => index)
   order.sort_with((a, b) => p_values[a].compare(p_values[b]) < 0)
 
+  unadjusted = Frozen.of(Probability.one())
   var rows = List<Ranked>()
   for at, index in order {
     invariant every i in 0..at {
@@ -103,31 +127,8 @@ fn in_order(p_values: [Probability]) -> List<Ranked> {
       }
     }
 
-    rows.push(Ranked { index, rank: shared_rank, p_value, passes: false })
+    rows.push(Ranked { index, rank: shared_rank, p_value, adjusted: unadjusted, passes: false })
   }
 
   rows
-}
-
-// Returns the last place whose test meets its threshold, or 0 if there's none.
-fn passing_count(rows: [Ranked], cutoff: Probability) -> Size {
-  claim result <= rows.size
-  claim result == 0 or meets_threshold(rows[result - 1].p_value, result, rows.size, cutoff)
-  claim every at in result..rows.size {
-    not meets_threshold(rows[at].p_value, at + 1, rows.size, cutoff)
-  }
-
-  for at in reverse 0..rows.size {
-    if is_within_threshold(rows[at].p_value, at + 1, rows.size, cutoff) { return at + 1 }
-  }
-
-  0
-}
-
-fn is_within_threshold(p: Probability, place: Size, tests: Size, cutoff: Probability) -> Bool {
-  claim result == meets_threshold(p, place, tests, cutoff)
-
-  left = p.numerator.mul(cutoff.denominator.mul(Nat.from_u64(u64(tests))))
-  right = p.denominator.mul(cutoff.numerator.mul(Nat.from_u64(u64(place))))
-  left.compare(right) <= 0
 }

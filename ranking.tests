@@ -42,6 +42,21 @@ test "a p-value on its threshold passes, and one that only displays the same doe
   expect passing_indexes([ratio(1, 1), just_above, ratio(1, 2)], ratio(1, 20)).is_empty()
 }
 
+test "adjusted p-values don't depend on the cutoff, and pass when they're exactly on it" {
+  (cutoff, passing) = each(("0.05", 4), ("0.04999999999999999999", 0))
+  p_values = ["0.04", "0.9", "0.01", "0.04", "0.03"].map(text => Probability.parse(text))
+  rows = rank(p_values, Probability.parse(cutoff))
+  expect rows.map(row => (row.index, row.rank)) == [(2, 1), (4, 2), (0, 3), (3, 3), (1, 5)]
+  expect rows.map(row => row.adjusted.fraction()) == ["1/20", "1/20", "1/20", "1/20", "9/10"]
+  for at, row in rows { expect row.passes == (at < passing) }
+}
+
+test "an adjusted p-value is a probability like any other" {
+  rows = rank([ratio(1, 1), ratio(9, 10), ratio(0, 1)], ratio(1, 1))
+  expect rows.map(row => "{row.adjusted}") == ["0.00000e0", "1.00000e0", "1.00000e0"]
+  expect rows.all(row => row.passes and row.p_value.compare(row.adjusted) <= 0)
+}
+
 // With so few values, there are often ties, and p-values that are exactly on a threshold.
 type Twelfths = Int where 0 <= it <= 12
 
@@ -56,5 +71,13 @@ test "a ranking agrees with one that counts" (twelfths: List<Twelfths>, cutoff: 
     expect row.rank == 1 + twelfths.count(n => n < own)
     expect row.passes
       == twelfths.any(n => n >= own and n * twelfths.size <= twelfths.count(m => m <= n) * cutoff)
+
+    // The last of some tied tests has the largest place, and so gives the least value.
+    candidates =
+      twelfths.filter(n => n >= own).map(n => (n * twelfths.size, 12 * twelfths.count(m => m <= n)))
+    least = candidates.first_where(a => candidates.all(b => a.0 * b.1 <= b.0 * a.1))
+      else panic("some candidate is the least")
+    expect row.adjusted.fraction() == ratio(least.0, least.1).fraction()
+    expect row.passes == (row.adjusted.compare(ratio(cutoff, 12)) <= 0)
   }
 }
