@@ -1,4 +1,4 @@
-// Writes a probability in decimal digits. Nothing is ever decided from these.
+// Writes a probability or another fraction in decimal digits. Nothing is ever decided from these.
 part of probability
 
 // How many significant digits to show.
@@ -18,9 +18,8 @@ pub Probability is Shown {
 pub fn Probability.decimal(self, places: Size) -> Text {
   claim shows_digits(result, places + 1, @rounded_to(places))
 
-  proof padding_keeps_value(@rounded_to(places), places + 1)
-  digits = rounded(@numerator.mul(power_of_ten(places)), copy @denominator)
-  with_point(digits.pad_start(places + 1, '0'))
+  proof digit_count(@rounded_to(places), places + 1)
+  fixed_point(@numerator, @denominator, places)
 }
 
 // Returns the probability with this many significant digits, such as "4.857e-1" or "1.2e-1202".
@@ -28,38 +27,56 @@ pub fn Probability.decimal(self, places: Size) -> Text {
 pub fn Probability.scientific(self, significant: Digits) -> Text {
   claim @is_shown_by(result, significant)
 
-  if @numerator.is_zero() {
+  scientific_form(@numerator, @denominator, 0, significant)
+}
+
+fn fixed_point(numerator: Nat, denominator: Nat, places: Size) -> Text {
+  spec number = nearest(numerator.value() * power(10, places), denominator.value())
+
+  proved require denominator.value() > 0
+
+  claim shows_places(result, places, number)
+
+  proof padding_keeps_value(number, places + 1)
+  digits = rounded(numerator.mul(power_of_ten(places)), copy denominator)
+  with_point(digits.pad_start(places + 1, '0'), places)
+}
+
+// Writes numerator / denominator * 10^tens, for a fraction that's under 10.
+fn scientific_form(numerator: Nat, denominator: Nat, tens: Size, significant: Digits) -> Text {
+  spec top = numerator.value()
+  spec bottom = denominator.value()
+
+  proved require top < 10 * bottom
+
+  claim shows_significant(result, significant, top, bottom, tens)
+
+  if numerator.is_zero() {
     zeros = "0".repeat(significant)
     proof zeros_are_zero(zeros)
-    return with_exponent(zeros, 0)
+    return with_exponent(zeros, tens)
   }
 
   // The lengths give a shift that may be too small, but is never too large: 10^59 < 2^196.
-  zero_bits = max(@denominator.bit_length() - @numerator.bit_length() - 1, 0)
+  zero_bits = max(denominator.bit_length() - numerator.bit_length() - 1, 0)
   var shift = zero_bits * 59 / 196
-  var shifted = @numerator.mul(power_of_ten(shift))
-  proof guess_is_not_too_large(
-    @numerator.value(),
-    @denominator.value(),
-    big.bit_size(@numerator.value()),
-    big.bit_size(@denominator.value()),
-    shift,
-  )
-  while shifted.compare(@denominator) < 0 {
-    invariant shift >= 0 and shifted.value() == @numerator.value() * power(10, shift)
+  var shifted = numerator.mul(power_of_ten(shift))
+  proof guess_is_not_too_large(top, bottom, big.bit_size(top), big.bit_size(bottom), shift)
+  while shifted.compare(denominator) < 0 {
+    invariant shift >= 0 and shifted.value() == top * power(10, shift)
 
     // So when the loop ends, there's exactly one digit before the point.
-    invariant shifted.value() < 10 * @denominator.value()
+    invariant shifted.value() < 10 * bottom
 
     shifted = shifted.mul(power_of_ten(1))
     shift += 1
   }
 
   // Rounding 9.99 up makes one digit too many, which goes into the exponent.
-  digits = rounded(shifted.mul(power_of_ten(significant - 1)), copy @denominator)
-  proof @rounding_when_shifted(shift, significant)
-  proof leading_digits(@rounded_to(shift + significant - 1), significant)
-  with_exponent(digits[..significant], digits.size - significant - shift)
+  digits = rounded(shifted.mul(power_of_ten(significant - 1)), copy denominator)
+  proof rounding_when_shifted(top, bottom, shift, significant)
+  proof leading_digits(nearest(top * power(10, shift + significant - 1), bottom), significant)
+  with_exponent(digits[..significant], tens + digits.size - significant - shift)
 }
 
 fn power_of_ten(exponent: Size) -> Nat {
@@ -83,13 +100,14 @@ fn rounded(take dividend: Nat, take divisor: Nat) -> Text {
   whole.decimal()
 }
 
-// Puts a point after the first digit, unless that's the only one.
-fn with_point(digits: Str) -> Text {
-  proved require are_digits(digits)
+// Puts a point before the last `places` digits, if there are any.
+fn with_point(digits: Str, places: Size) -> Text {
+  proved require are_digits(digits), places < digits.size
 
-  claim shows_digits(result, digits.size, value_of_digits(digits, 10))
+  claim has_point(result, digits.size, places, value_of_digits(digits, 10))
 
-  if digits.size == 1 { digits } else { "{digits[..1]}.{digits[1..]}" }
+  point = digits.size - places
+  if places == 0 { digits } else { "{digits[..point]}.{digits[point..]}" }
 }
 
 fn with_exponent(digits: Str, tens: Int) -> Text {
@@ -97,5 +115,5 @@ fn with_exponent(digits: Str, tens: Int) -> Text {
 
   claim shows_scientific(result, digits.size, value_of_digits(digits, 10), tens)
 
-  "{with_point(digits)}e{tens}"
+  "{with_point(digits, digits.size - 1)}e{tens}"
 }

@@ -15,6 +15,9 @@ import ./urn { Urn }
 // An exact fraction from 0 to 1, such as a p-value or a cutoff.
 pub type Probability = probability.Probability
 
+// An exact fraction that can be over 1, such as a fold enrichment.
+pub type Fraction = probability.Fraction
+
 // How many significant digits to show, which is at least 1.
 pub type Digits = probability.Digits
 

@@ -38,15 +38,27 @@ pub spec fn are_digits(text: [u8]) -> Bool {
   text.size > 0 and every byte in text { '0' <= byte <= '9' }
 }
 
-// Whether `text` is `count` digits that spell `number`, with a point after the first of several.
-pub spec fn shows_digits(text: [u8], count: Int, number: Int) -> Bool {
-  if count == 1 {
-    return text.size == 1 and are_digits(text) and value_of_digits(text, 10) == number
+// Whether `text` is `count` digits that spell `number`, with a point before the last `places` of
+// them, unless that's 0.
+pub spec fn has_point(text: [u8], count: Int, places: Int, number: Int) -> Bool {
+  if places == 0 {
+    return text.size == count and are_digits(text) and value_of_digits(text, 10) == number
   }
 
-  if count < 1 or text.size != count + 1 or text[1] != '.' { return false }
-  digits = text[..1] + text[2..]
+  point = count - places
+  if not 0 < places < count or text.size != count + 1 or text[point] != '.' { return false }
+  digits = text[..point] + text[point + 1..]
   are_digits(digits) and value_of_digits(digits, 10) == number
+}
+
+// Whether `text` is number / 10^places, with no zero in front but the one in "0.5".
+pub spec fn shows_places(text: [u8], places: Int, number: Int) -> Bool {
+  number >= 0 and has_point(text, max(decimal(number).size, places + 1), places, number)
+}
+
+// Whether `text` is `count` digits that spell `number`, with a point after the first of several.
+pub spec fn shows_digits(text: [u8], count: Int, number: Int) -> Bool {
+  has_point(text, count, count - 1, number)
 }
 
 // Whether `text` is such digits, and then an "e" and this exponent.
@@ -57,15 +69,27 @@ pub spec fn shows_scientific(text: [u8], count: Int, number: Int, exponent: Int)
     and text[end..] == ['e'] + signed_decimal(exponent)
 }
 
-// Whether `text` is the fraction in scientific notation, rounded once to this many digits. If that
-// carries into one digit more, as 9.99 does to 10.0, the exponent takes it.
+// Whether `text` is the fraction in scientific notation, rounded once to this many digits.
 pub spec fn Probability.is_shown_by(self, text: [u8], significant: Int) -> Bool {
-  first = first_place(@numerator.value(), @denominator.value())
-  number = @rounded_to(first + significant - 1)
-  if number == power(10, significant) {
-    shows_scientific(text, significant, number / 10, 1 - first)
+  shows_significant(text, significant, @numerator.value(), @denominator.value(), 0)
+}
+
+// The same for a fraction of any size.
+pub spec fn Fraction.is_shown_by(self, text: [u8], significant: Int) -> Bool {
+  (top, bottom) = (@numerator.value(), @denominator.value())
+  tens = whole_tens(top, bottom)
+  shows_significant(text, significant, top, bottom * power(10, tens), tens)
+}
+
+// Whether `text` is top / bottom * 10^tens, rounded once to `count` digits, where top / bottom is
+// under 10. If that carries into one digit more, as 9.99 does to 10.0, the exponent takes it.
+pub spec fn shows_significant(text: [u8], count: Int, top: Int, bottom: Int, tens: Int) -> Bool {
+  first = first_place(top, bottom)
+  number = nearest(top * power(10, first + count - 1), bottom)
+  if number == power(10, count) {
+    shows_scientific(text, count, number / 10, tens + 1 - first)
   } else {
-    shows_scientific(text, significant, number, -first)
+    shows_scientific(text, count, number, tens - first)
   }
 }
 
@@ -81,11 +105,21 @@ pub spec fn nearest(top: Int, bottom: Int) -> Int {
   if twice_rest > bottom or twice_rest == bottom and below % 2 == 1 { below + 1 } else { below }
 }
 
-// How many places after the point a fraction's first significant digit is. It's 0 for 0 and 1.
+// How many places after the point a fraction's first significant digit is. It's 0 for 0, and from
+// 1 up.
 pub spec fn first_place(top: Int, bottom: Int) -> Int {
   decreases max(bottom - top, 0)
 
   claim result >= 0
 
   if 0 < top < bottom { 1 + first_place(10 * top, bottom) } else { 0 }
+}
+
+// How many times a fraction has to be divided by 10 before it's under 10.
+pub spec fn whole_tens(top: Int, bottom: Int) -> Int {
+  decreases max(top - bottom, 0)
+
+  claim result >= 0
+
+  if 0 < 10 * bottom <= top { 1 + whole_tens(top, 10 * bottom) } else { 0 }
 }

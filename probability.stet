@@ -1,5 +1,5 @@
 // Probabilities as exact fractions of long integers.
-part decimals, notation, parsing, proofs/notation
+part decimals, fraction, notation, parsing, proofs/notation
 
 import big { Nat, power }
 
@@ -150,9 +150,19 @@ fn Probability.leading_to(self, places: Size) -> u64 {
 pub fn Probability.fraction(self) -> Text {
   claim written_number(result) is some(number) and @is_fraction(number.top, number.bottom)
 
-  common = @numerator.gcd(@denominator)
-  top = exact_quotient(@numerator, common)
-  bottom = exact_quotient(@denominator, common)
+  lowest_terms(@numerator, @denominator)
+}
+
+fn lowest_terms(numerator: Nat, denominator: Nat) -> Text {
+  proved require denominator.value() > 0
+
+  claim written_number(result) is some(number)
+    and number.bottom > 0
+    and numerator.value() * number.bottom == number.top * denominator.value()
+
+  common = numerator.gcd(denominator)
+  top = exact_quotient(numerator, common)
+  bottom = exact_quotient(denominator, common)
   text = "{top.decimal()}/{bottom.decimal()}"
   proof fraction_reads_back(text, top.value(), bottom.value())
   text

@@ -181,3 +181,62 @@ test "what's written reads back, within half of its last digit" (a: u32, b: u32,
 }
 
 expect "{ParseError.too_long(9)}".ends_with("limited by max_digits, 9")
+
+fn fraction_of(numerator: Int, denominator: Int) -> Fraction {
+  Fraction.of_long(nat(numerator), nat(denominator))
+}
+
+test "a fraction over 1 is shown in lowest terms" {
+  expect fraction_of(4_100_000, 63_000).fraction() == "4100/63"
+  expect fraction_of(80, 20).fraction() == "4/1"
+}
+
+test "a fraction over 1 is rounded to the nearest, and ties to even" {
+  (numerator, denominator, places, text) = each(
+    (4100, 63, 2, "65.08"),
+    (5, 4, 1, "1.2"),
+    (7, 4, 1, "1.8"),
+    (7, 4, 0, "2"),
+    (25, 2, 0, "12"),
+    (19_999, 2000, 3, "10.000"),
+    (199, 2, 0, "100"),
+    (20_000, 1, 2, "20000.00"),
+  )
+
+  expect fraction_of(numerator, denominator).decimal(places) == text
+}
+
+test "a fraction over 1 has an exponent from 0 up" {
+  (numerator, denominator, significant, text) = each(
+    (4100, 63, 3, "6.51e1"),
+    (5, 4, 2, "1.2e0"),
+    (9994, 1000, 3, "9.99e0"),
+    (9995, 1000, 3, "1.00e1"),
+    (10, 1, 1, "1e1"),
+    (250, 1, 1, "2e2"),
+    (350, 1, 1, "4e2"),
+    (999, 1, 2, "1.0e3"),
+    (20_000, 1, 7, "2.000000e4"),
+  )
+
+  expect fraction_of(numerator, denominator).scientific(significant) == text
+}
+
+expect "{fraction_of(4100, 63)}" == "6.50794e1"
+
+test "a fraction up to 1 is shown just as that probability is" (a: u32, b: u32, places: u8) {
+  p = Probability.of(min(a, b), max(a, b)) else return
+  same = fraction_of(min(a, b), max(a, b))
+  expect same.fraction() == p.fraction() and "{same}" == "{p}"
+  expect same.decimal(places) == p.decimal(places)
+  expect same.scientific(Int(places) + 1) == p.scientific(Int(places) + 1)
+}
+
+test "a power of ten changes only the exponent" (a: u32, b: u32, tens: u8, places: u8) {
+  if min(a, b) == 0 { return }
+  plain = ratio(min(a, b), max(a, b)).scientific(Int(places) + 1)
+  (digits, after_e) = plain.cut('e')
+  exponent = after_e?.to_int() else panic("no exponent")
+  larger = Fraction.of_long(nat(min(a, b)).mul(nat(10).pow(tens)), nat(max(a, b)))
+  expect larger.scientific(Int(places) + 1) == "{digits}e{exponent + tens}"
+}

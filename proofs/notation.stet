@@ -56,16 +56,16 @@ proof fn zeros_are_zero(digits: [u8]) {
 }
 
 proof fn padding_keeps_value(n: Int, width: Int) {
-  require 0 <= n < power(10, width), 1 <= width
+  require 0 <= n, 1 <= width
 
   spec padded = decimal(n).pad_start(width, '0')
 
-  claim padded.size == width and are_digits(padded) and value_of_digits(padded, 10) == n
+  claim padded.size == max(decimal(n).size, width)
+  claim are_digits(padded) and value_of_digits(padded, 10) == n
 
   decimal_is_digits(n)
-  digit_count(n, width)
   prove decimal(n).char_count() == decimal(n).size
-  spec zeros = repeated_byte('0', width - decimal(n).size)
+  spec zeros = repeated_byte('0', max(width - decimal(n).size, 0))
   zeros_are_zero(zeros)
   digits_join(zeros, decimal(n))
 }
@@ -133,13 +133,13 @@ proof fn guess_is_not_too_large(
   bottom_bits: Int,
   shift: Int,
 ) {
-  require 0 < top <= bottom,
+  require 0 < top < 10 * bottom,
     0 <= top_bits,
     top < power(2, top_bits),
     power(2, bottom_bits - 1) <= bottom
   require 0 <= 196 * shift <= 59 * max(bottom_bits - top_bits - 1, 0)
 
-  claim top * power(10, shift) <= bottom
+  claim shift == 0 or top * power(10, shift) <= bottom
 
   if shift > 0 {
     tens_within_twos(shift, bottom_bits - top_bits - 1)
@@ -158,18 +158,17 @@ proof fn first_place_is(top: Int, bottom: Int, shift: Int) {
 
 // With its first significant digit before the point, a fraction rounds to `significant` digits, or
 // else up to the next power of ten.
-proof fn Probability.rounding_when_shifted(self, shift: Int, significant: Int) {
-  spec shifted = @numerator.value() * power(10, shift)
+proof fn rounding_when_shifted(top: Int, bottom: Int, shift: Int, significant: Int) {
+  spec shifted = top * power(10, shift)
   spec unit = power(10, significant - 1)
-  spec bottom = @denominator.value()
 
   require 0 <= shift, 1 <= significant, bottom <= shifted < 10 * bottom
 
-  claim first_place(@numerator.value(), bottom) == shift
-  claim @rounded_to(shift + significant - 1) == nearest(shifted * unit, bottom)
+  claim first_place(top, bottom) == shift
+  claim nearest(top * power(10, shift + significant - 1), bottom) == nearest(shifted * unit, bottom)
   claim unit <= nearest(shifted * unit, bottom) <= power(10, significant)
 
-  first_place_is(@numerator.value(), bottom, shift)
+  first_place_is(top, bottom, shift)
   big.exponents_add(10, shift, significant - 1)
 }
 
