@@ -2,11 +2,13 @@
 
 pub module
 
-part definition, proofs/fisher
+part definition, enrichment, proofs/fisher
 
 must only panic explicitly
 
+import big { Nat }
 import ./counting { combinations, factorial }
+import ./genes { GeneList, Overlap }
 import ./hypergeometric { Draw }
 import ./probability
 import ./ranking

@@ -1,0 +1,118 @@
+// Whole studies, run as a user of the package would.
+import fisher { Alternative, Category, Probability, Study, StudyRow, Table }
+
+// The names from g{first} to g{last}.
+fn span(first: Int, last: Int) -> List<Text> {
+  List.filled_by(last - first + 1, i => "g{first + i}")
+}
+
+fn names(text: Str) -> List<Text> { text.words().map(word => Text(word)) }
+
+fn category(name: Str, genes: [Text]) -> Category { Category { name, genes } }
+
+fn small_categories() -> List<Category> {
+  [
+    category("even", names("g1 g6 g7 g8")),
+    category("poor", span(6, 15)),
+    category("rich", names("g1 g2 g3 g4 g4 x9")),
+    category("alien", names("x1 x9")),
+  ]
+}
+
+fn small_study(
+  list: Str = "g3 g1 x9 g2 g3 g4 G1 g5 x9",
+  extra: [Category] = [],
+  alternative: Alternative = :two_sided,
+  smallest: Size = 0,
+  largest: Size? = none,
+) -> Study {
+  universe = span(1, 20) + ["g7"]
+  categories = small_categories() + extra
+  cutoff = Probability.parse("0.04")
+  fisher.study(universe, names(list), categories, cutoff, alternative, smallest, largest)
+}
+
+// All of a row's numbers, and its verdicts.
+fn numbers(row: StudyRow) -> Text {
+  Table { a, b, c, d } = row.table
+  test = "{row.p_value.fraction()} {row.adjusted.fraction()} {row.passes}"
+  "{row.rank} {row.name} {a} {b} / {c} {d} {test} {row.fold.fraction()} {row.direction}"
+}
+
+fn untested(study: Study) -> List<Text> { study.untested.map(each => "{each.name} {each.size}") }
+
+test "a study counts each measured gene once, and tests every category that isn't empty" {
+  study = small_study()
+  expect study.dropped == ["x9", "G1"] and untested(study) == ["alien 0"]
+  expect study.rows.map(numbers) == [
+    "1 rich 4 1 / 0 15 1/969 1/323 true 4/1 enriched",
+    "2 poor 0 5 / 10 5 21/646 63/1292 false 0/1 depleted",
+    "3 even 1 4 / 3 12 1/1 1/1 false 1/1 neither",
+  ]
+  expect study.rows.map(row => row.shared.join(" ")) == ["g3 g1 g2 g4", "", "g1"]
+}
+
+test "a study can test for enrichment alone" {
+  expect small_study(alternative: :greater).rows.map(numbers) == [
+    "1 rich 4 1 / 0 15 1/969 1/323 true 4/1 enriched",
+    "2 even 1 4 / 3 12 232/323 1/1 false 1/1 neither",
+    "3 poor 0 5 / 10 5 1/1 1/1 false 0/1 depleted",
+  ]
+}
+
+test "the limits include their ends, and an untested category isn't corrected for" {
+  study = small_study(smallest: 4, largest: 4)
+  expect study.rows.map(row => "{row.name} {row.adjusted.fraction()}") == ["rich 2/969", "even 1/1"]
+  expect untested(study) == ["poor 10", "alien 0"]
+}
+
+test "by default a study is two-sided, and has a smallest size of 0 and no largest" {
+  list = names("g3 g1 x9 g2 g3 g4 G1 g5 x9")
+  study = fisher.study(span(1, 20), list, small_categories(), Probability.parse("0.04"))
+  expect study.rows.map(numbers) == small_study(smallest: 0).rows.map(numbers)
+  expect untested(study) == ["alien 0"]
+}
+
+test "a study that tests nothing has no rows" {
+  study = if each(true, false) { small_study(smallest: 11) } else { small_study(largest: 0) }
+  expect study.rows.is_empty() and study.dropped == ["x9", "G1"]
+  expect untested(study) == ["even 4", "poor 10", "rich 4", "alien 0"]
+  expect fisher.study(["g1"], ["g1"], [], Probability.one()).rows.is_empty()
+}
+
+test "a study of 20,000 genes has exact tiny p-values, and ties in the order given" {
+  categories = [
+    category("near", span(296, 445)),
+    category("far", span(96, 305)),
+    category("also", span(1, 5) + span(1001, 1145)),
+  ]
+  cutoff = Probability.parse("0.05")
+  rows = fisher.study(span(1, 20_000), span(1, 300), categories, cutoff, :greater).rows
+  expect rows.map(row => "{row.rank} {row.name} {row.passes} {row.fold.fraction()}")
+    == ["1 far true 4100/63", "2 near false 20/9", "2 also false 20/9"]
+  expect rows.map(row => "{row.p_value.scientific(3)} {row.adjusted.scientific(3)}")
+    == ["5.21e-406 1.56e-405", "7.58e-2 7.58e-2", "7.58e-2 7.58e-2"]
+  expect rows[0].fold.scientific(3) == "6.51e1" and rows[0].fold.decimal(2) == "65.08"
+}
+
+test "a fold's ties round to even" {
+  categories = [category("low", names("g1 g9")), category("high", span(1, 7) + span(9, 11))]
+  rows = fisher.study(span(1, 20), span(1, 8), categories, Probability.one()).rows
+  expect rows.map(row => "{row.fold.fraction()} {row.fold.decimal(1)} {row.fold.decimal(0)}")
+    == ["7/4 1.8 2", "5/4 1.2 1"]
+}
+
+test "two categories can't have the same name, even if neither would be tested" {
+  expect small_study(extra: [category("alien", [])]) fails :repeated_category("alien")
+  expect small_study(extra: [category("Alien", [])]).untested.size == 2
+  expect "{fisher.StudyError.repeated_category("alien")}" == "two categories are named \"alien\""
+}
+
+test "the smallest size can't be over the largest" {
+  expect small_study(smallest: 5, largest: 4) fails :smallest_over_largest
+}
+
+test "some gene of the list has to be in the universe" {
+  expect small_study(list: each("G1 x9", "")) fails :no_gene_in_universe
+  expect fisher.study([], ["g1"], [], Probability.one()) fails :no_gene_in_universe
+}
