@@ -2,7 +2,7 @@
 
 pub module
 
-part definition, enrichment, proofs/fisher
+part definition, enrichment, gmt, proofs/fisher
 
 must only panic explicitly
 

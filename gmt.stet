@@ -1,0 +1,36 @@
+// Reads categories from gene set text, in the GMT format.
+part of fisher
+
+// Why a line of gene set text was refused. Lines count from 1, empty ones included.
+pub data GmtError { line: Size, problem: GmtProblem }
+
+pub type GmtProblem = no_tab | empty_name
+
+pub GmtError is Shown {
+  fn text(self) -> Text {
+    match @problem {
+      :no_tab => "line {@line} of the gene sets has no tab"
+      :empty_name => "line {@line} of the gene sets has an empty name"
+    }
+  }
+}
+
+// Reads a category from each line: its name, a description that's ignored and then any genes, all
+// separated by tabs. Empty lines, empty gene fields and a carriage return at a line's end are
+// ignored.
+pub fn parse_gmt(text: Str) -> List<Category> fails GmtError {
+  var categories = List<Category>()
+
+  // `lines` would keep a carriage return on a last line that has no line feed.
+  for at, whole_line in text.split('\n').list() {
+    line = whole_line.trim_suffix("\r")
+    if line.is_empty() { continue }
+    fields = line.split('\t').list()
+    if fields.size < 2 { fail GmtError { line: at + 1, problem: :no_tab } }
+    if fields[0].is_empty() { fail GmtError { line: at + 1, problem: :empty_name } }
+    genes = fields[2..].filter(gene => not gene.is_empty()).map(gene => copy gene)
+    categories.push(Category { name: fields[0], genes })
+  }
+
+  categories
+}
