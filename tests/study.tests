@@ -1,5 +1,6 @@
 // Whole studies, run as a user of the package would.
 import fisher { Alternative, Category, Probability, Study, StudyRow, Table }
+import random
 
 // The names from g{first} to g{last}.
 fn span(first: Int, last: Int) -> List<Text> {
@@ -115,4 +116,90 @@ test "the smallest size can't be over the largest" {
 test "some gene of the list has to be in the universe" {
   expect small_study(list: each("G1 x9", "")) fails :no_gene_in_universe
   expect fisher.study([], ["g1"], [], Probability.one()) fails :no_gene_in_universe
+}
+
+// With so few genes, there are often repeats, overlaps, ties and genes that weren't measured.
+type Gene = Int where 0 <= it <= 11
+type Limit = Int where 0 <= it <= 6
+
+// g0 is always measured and in the list, so that the study isn't refused.
+fn with_g0(genes: [Gene]) -> List<Text> { named(genes) + ["g0"] }
+
+fn named(genes: [Gene]) -> List<Text> { genes.map(gene => "g{gene}") }
+
+fn numbered(sets: [List<Gene>]) -> List<Category> {
+  List.filled_by(sets.size, i => category("c{i}", named(sets[i])))
+}
+
+fn once_each(genes: [Text]) -> List<Text> {
+  var found = List<Text>()
+  for gene in genes { found.push_unique(gene) }
+  found
+}
+
+test "a study agrees with one that puts each gene in its cell by hand" (
+  measured: List<Gene>,
+  listed: List<Gene>,
+  sets: List<List<Gene>>,
+  alternative: Alternative,
+  smallest: Limit,
+  width: Limit?,
+) {
+  (universe, list, categories) = (with_g0(measured), with_g0(listed), numbered(sets))
+  largest = width.map(more => Size(smallest + more))
+  cutoff = Probability.parse("0.6")
+  study = fisher.study(universe, list, categories, cutoff, alternative, smallest, largest)
+  expect study.dropped == once_each(list).filter(gene => not universe.has(gene))
+
+  var indexes = List<Size>(), tables = List<Table>(), left_out = List<Text>()
+  for index, each in categories {
+    cells = once_each(universe).map(gene => (list.has(gene), each.genes.has(gene)))
+    [a, b, c, d] = [(true, true), (true, false), (false, true), (false, false)].map(
+      cell => cells.count(other => other == cell)
+    ) else panic("there are four cells")
+    if a + c == 0 or a + c < smallest or largest is some(most) and a + c > most {
+      left_out.push("{each.name} {a + c}")
+    } else {
+      indexes.push(index)
+      tables.push(Table { a, b, c, d })
+    }
+  }
+
+  expect untested(study) == left_out and study.rows.size == tables.size
+  for at, test in fisher.rank(tables.map(table => table.p_value(alternative)), cutoff) {
+    (row, index) = (study.rows[at], indexes[test.index])
+    expect (row.index, row.name, row.table) == (index, "c{index}", tables[test.index])
+    expect row.shared
+      == once_each(list).filter(gene => universe.has(gene) and categories[index].genes.has(gene))
+    expect row.p_value.compare(test.p_value) == 0 and row.adjusted.compare(test.adjusted) == 0
+    expect (row.rank, row.passes) == (test.rank, test.passes)
+
+    Table { a, b, c, d } = row.table
+    (top, bottom) = (a * (a + b + c + d), (a + b) * (a + c))
+    expect row.fold.fraction() == "{top / top.gcd(bottom)}/{bottom / top.gcd(bottom)}"
+    expect (row.direction is :enriched, row.direction is :depleted)
+      == (a * d > b * c, a * d < b * c)
+  }
+}
+
+// The same genes in another order, with some of them repeated.
+fn jumbled(genes: [Text], seed: u64) -> List<Text> {
+  var rng = random.new(seed), more = copy genes
+  more.extend(genes[..rng.below(genes.size + 1)])
+  rng.shuffle(edit more)
+  more
+}
+
+test "repeating or reordering genes changes no number" (
+  measured: List<Gene>,
+  listed: List<Gene>,
+  sets: List<List<Gene>>,
+  seed: u64,
+) {
+  (universe, list, categories) = (with_g0(measured), with_g0(listed), numbered(sets))
+  others = categories.map(each => category(each.name, jumbled(each.genes, seed)))
+  cutoff = Probability.parse("0.6")
+  first = fisher.study(universe, list, categories, cutoff, largest: 5)
+  second = fisher.study(jumbled(universe, seed), jumbled(list, seed), others, cutoff, largest: 5)
+  expect first.rows.map(numbers) == second.rows.map(numbers) and first.untested == second.untested
 }
