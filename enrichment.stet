@@ -74,19 +74,21 @@ pub fn study(
   for index, category in categories {
     overlap = genes.overlap(category.genes)
     if is_testable(overlap.category_size, smallest, largest) {
-      tested.push(Counted { index, table: table_of(overlap, genes), shared: overlap.shared })
+      table = table_of(overlap, genes)
+      tested.push(Counted { index, name: category.name, table, shared: overlap.shared })
     } else {
       untested.push(Untested { name: category.name, size: overlap.category_size })
     }
   }
 
   ranked = rank(p_values(tested.map(counted => counted.table), alternative), cutoff)
-  rows = ranked.map(test => study_row(test, tested[test.index], categories))
+  rows = ranked.map(test => study_row(test, tested[test.index]))
   Study { rows, dropped: genes.dropped, untested }
 }
 
 // A category that's to be tested.
-data Counted { index: Size, table: Table, shared: List<Text> }
+data Counted { index: Size, name: Text, table: Table, shared: List<Text> }
+  where table.a + table.b > 0 and table.a + table.c > 0
 
 // Returns the first name that an earlier category has too.
 fn repeated_name(categories: [Category]) -> Text? {
@@ -113,11 +115,11 @@ fn table_of(overlap: Overlap, genes: GeneList) -> Table {
   }
 }
 
-fn study_row(test: Ranked, counted: Counted, categories: [Category]) -> StudyRow {
-  fold = counted.table.fold()
+fn study_row(test: Ranked, counted: Counted) -> StudyRow {
+  fold = fold_of(counted.table)
   StudyRow {
     index: counted.index,
-    name: categories[counted.index].name,
+    name: counted.name,
     table: counted.table,
     shared: counted.shared,
     p_value: test.p_value,
@@ -129,12 +131,18 @@ fn study_row(test: Ranked, counted: Counted, categories: [Category]) -> StudyRow
   }
 }
 
-fn Table.fold(self) -> Fraction {
-  (list, category, universe) = (@a + @b, @a + @c, @a + @b + @c + @d)
-  Fraction.of_long(product(@a, universe), product(list, category))
+fn fold_of(table: Table) -> Fraction {
+  proved require table.a + table.b > 0, table.a + table.c > 0
+
+  Table { a, b, c, d } = table
+  Fraction.of_long(long(a).mul(long(a + b + c + d)), long(a + b).mul(long(a + c)))
 }
 
-fn product(x: Int, y: Int) -> Nat { Nat.from_u64(u64(x)).mul(Nat.from_u64(u64(y))) }
+fn long(n: Int) -> Nat {
+  require n >= 0
+
+  Nat.from_u64(u64(n))
+}
 
 fn direction_of(fold: Fraction) -> Direction {
   versus_one = fold.numerator.compare(fold.denominator)

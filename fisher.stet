@@ -131,7 +131,7 @@ pub fn p_values(tables: [Table], alternative: Alternative = :two_sided) -> List<
 pub fn rank(tests: [Probability], cutoff: Probability) -> List<Ranked> {
   claim ranking.is_ranking_of(result, tests)
   claim ranking.has_exact_ranks(result), ranking.keeps_ties_in_order(result)
-  claim ranking.applies_cutoff(result, cutoff)
+  claim ranking.is_adjusted(result, cutoff), ranking.applies_cutoff(result, cutoff)
 
   ranking.rank(tests, cutoff)
 }

@@ -50,11 +50,9 @@ pub fn Fraction.decimal(self, places: Size) -> Text {
 pub fn Fraction.scientific(self, significant: Digits) -> Text {
   claim @is_shown_by(result, significant)
 
-  var tens = 0, unit = copy @denominator
-  while unit.mul(power_of_ten(1)).compare(@numerator) <= 0 {
-    unit = unit.mul(power_of_ten(1))
-    tens += 1
-  }
-
-  scientific_form(@numerator, unit, tens, significant)
+  whole = quotient(@numerator, @denominator)
+  tens = whole.decimal().size - 1
+  proof digit_count(whole.value(), tens + 1)
+  proof big.at_most_quotient(power(10, tens + 1), @numerator.value(), @denominator.value())
+  scientific_form(@numerator, @denominator.mul(power_of_ten(tens)), tens, significant)
 }

@@ -74,10 +74,10 @@ pub spec fn Probability.is_shown_by(self, text: [u8], significant: Int) -> Bool 
   shows_significant(text, significant, @numerator.value(), @denominator.value(), 0)
 }
 
-// The same for a fraction of any size.
+// The same for a fraction of any size, which is first brought down to one digit before the point.
 pub spec fn Fraction.is_shown_by(self, text: [u8], significant: Int) -> Bool {
   (top, bottom) = (@numerator.value(), @denominator.value())
-  tens = whole_tens(top, bottom)
+  tens = decimal(top / bottom).size - 1
   shows_significant(text, significant, top, bottom * power(10, tens), tens)
 }
 
@@ -113,13 +113,4 @@ pub spec fn first_place(top: Int, bottom: Int) -> Int {
   claim result >= 0
 
   if 0 < top < bottom { 1 + first_place(10 * top, bottom) } else { 0 }
-}
-
-// How many times a fraction has to be divided by 10 before it's under 10.
-pub spec fn whole_tens(top: Int, bottom: Int) -> Int {
-  decreases max(top - bottom, 0)
-
-  claim result >= 0
-
-  if 0 < 10 * bottom <= top { 1 + whole_tens(top, 10 * bottom) } else { 0 }
 }

@@ -1,5 +1,7 @@
 // Ranks many tests, adjusts their p-values by Benjamini and Hochberg's procedure, and applies a
 // false discovery cutoff.
+part proofs/ranking
+
 import big { Nat }
 import ./probability { Probability }
 
@@ -60,21 +62,77 @@ pub spec fn applies_cutoff(rows: [Ranked], cutoff: Probability) -> Bool {
   }
 }
 
+// Whether `q` is exactly p * tests / place.
+pub spec fn is_scaled(q: Probability, p: Probability, place: Int, tests: Int) -> Bool {
+  q.is_fraction(p.numerator.value() * tests, p.denominator.value() * place)
+}
+
+// Whether `q` is at most p * tests / place.
+pub spec fn is_at_most_scaled(q: Probability, p: Probability, place: Int, tests: Int) -> Bool {
+  q.numerator.value() * p.denominator.value() * place
+    <= p.numerator.value() * q.denominator.value() * tests
+}
+
+// Whether `q` is the least p * tests / place, over the test at `from` and all those after it.
+pub spec fn is_least_scaled(q: Probability, rows: [Ranked], from: Int) -> Bool {
+  0 <= from
+    and (any j in from..rows.size { is_scaled(q, rows[j].p_value, j + 1, rows.size) })
+    and every j in from..rows.size { is_at_most_scaled(q, rows[j].p_value, j + 1, rows.size) }
+}
+
+// Each test has its adjusted p-value, and passes exactly when that's at most the cutoff.
+pub spec fn is_adjusted(rows: [Ranked], cutoff: Probability) -> Bool {
+  every i in 0..rows.size {
+    is_least_scaled(rows[i].adjusted, rows, i)
+      and rows[i].passes == not cutoff.is_below(rows[i].adjusted)
+  }
+}
+
 pub fn rank(p_values: [Probability], cutoff: Probability) -> List<Ranked> {
   claim is_ranking_of(result, p_values), has_exact_ranks(result), keeps_ties_in_order(result)
-  claim applies_cutoff(result, cutoff)
+  claim is_adjusted(result, cutoff), applies_cutoff(result, cutoff)
 
   var rows = in_order(p_values)
+  spec sorted = rows
 
   // The last test's p * tests / place is its p-value, so starting from 1 hides nothing.
   var least = Frozen.of(Probability.one())
-  for at, edit row in reverse rows {
-    if scaled(row.p_value, p_values.size, at + 1) is some(own) and own.compare(least) < 0 {
-      least = Frozen.of(own)
+  for at in reverse 0..rows.size {
+    invariant rows.size == sorted.size and every i in 0..rows.size {
+      rows[i].index == sorted[i].index
+        and rows[i].rank == sorted[i].rank
+        and identical(rows[i].p_value, sorted[i].p_value)
     }
 
-    row.adjusted = least
-    row.passes = least.compare(cutoff) <= 0
+    invariant if at == rows.size {
+      least.is_fraction(1, 1)
+    } else {
+      is_least_scaled(least, sorted, at)
+    }
+
+    invariant every i in at..rows.size {
+      is_least_scaled(rows[i].adjusted, sorted, i)
+        and rows[i].passes == not cutoff.is_below(rows[i].adjusted)
+    }
+
+    spec later = least
+    own = scaled(rows[at].p_value, rows.size, at + 1)
+    proof scaled_compares(own, later, sorted[at].p_value, at + 1, rows.size)
+    if own is some(candidate) and candidate.compare(least) < 0 { least = Frozen.of(candidate) }
+    proof least_steps_back(sorted, at, later, least)
+    rows[at].adjusted = least
+    rows[at].passes = least.compare(cutoff) <= 0
+  }
+
+  prove every i in 0..rows.size { is_least_scaled(rows[i].adjusted, rows, i) } by {
+    least_goes_by_p_values(rows[i].adjusted, sorted, rows, i)
+  }
+
+  prove every i in 0..rows.size {
+    rows[i].passes
+      == any j in i..rows.size { meets_threshold(rows[j].p_value, j + 1, rows.size, cutoff) }
+  } by {
+    least_meets_cutoff(rows[i].adjusted, rows, i, cutoff)
   }
 
   rows
@@ -82,6 +140,11 @@ pub fn rank(p_values: [Probability], cutoff: Probability) -> List<Ranked> {
 
 // Returns p * tests / place, or none if that's over 1.
 fn scaled(p: Probability, tests: Size, place: Size) -> Probability? {
+  require place > 0
+
+  claim if result is some(q) { is_scaled(q, p, place, tests) }
+  claim (result is none) == (p.numerator.value() * tests > p.denominator.value() * place)
+
   Probability.of_long(
     p.numerator.mul(Nat.from_u64(u64(tests))),
     p.denominator.mul(Nat.from_u64(u64(place))),

@@ -55,6 +55,15 @@ proof fn zeros_are_zero(digits: [u8]) {
   if digits.size > 0 { zeros_are_zero(digits[..digits.size - 1]) }
 }
 
+proof fn digits_are_characters(digits: [u8]) {
+  require every digit in digits { '0' <= digit <= '9' }
+  decreases digits.size
+
+  claim digits.char_count() == digits.size
+
+  if digits.size > 0 { digits_are_characters(digits[..digits.size - 1]) }
+}
+
 proof fn padding_keeps_value(n: Int, width: Int) {
   require 0 <= n, 1 <= width
 
@@ -64,7 +73,7 @@ proof fn padding_keeps_value(n: Int, width: Int) {
   claim are_digits(padded) and value_of_digits(padded, 10) == n
 
   decimal_is_digits(n)
-  prove decimal(n).char_count() == decimal(n).size
+  digits_are_characters(decimal(n))
   spec zeros = repeated_byte('0', max(width - decimal(n).size, 0))
   zeros_are_zero(zeros)
   digits_join(zeros, decimal(n))

@@ -1,0 +1,124 @@
+// Lemmas about adjusted p-values.
+part of ranking
+
+// The least value from `at` on is the test's own, or else the least of the later ones.
+proof fn least_steps_back(rows: [Ranked], at: Int, later: Probability, least: Probability) {
+  require 0 <= at < rows.size
+  require if at + 1 == rows.size {
+    later.is_fraction(1, 1)
+  } else {
+    is_least_scaled(later, rows, at + 1)
+  }
+
+  require if is_at_most_scaled(later, rows[at].p_value, at + 1, rows.size) {
+    identical(least, later)
+  } else {
+    is_scaled(least, rows[at].p_value, at + 1, rows.size) and least.is_below(later)
+  }
+
+  claim is_least_scaled(least, rows, at)
+
+  prove every j in at + 1..rows.size {
+    is_at_most_scaled(least, rows[j].p_value, j + 1, rows.size)
+  } by {
+    smaller_is_at_most(least, later, rows[j].p_value, j + 1, rows.size)
+  }
+
+  if at + 1 == rows.size { prove is_scaled(least, rows[at].p_value, at + 1, rows.size) }
+}
+
+proof fn smaller_is_at_most(
+  a: Probability,
+  b: Probability,
+  p: Probability,
+  place: Int,
+  tests: Int,
+) {
+  require 0 < place, 0 < tests
+
+  claim if not b.is_below(a) and is_at_most_scaled(b, p, place, tests) {
+    is_at_most_scaled(a, p, place, tests)
+  }
+
+  spec (top, bottom) = (p.numerator.value() * tests, p.denominator.value() * place)
+  order_carries_over(a, b, top, bottom)
+}
+
+proof fn order_carries_over(a: Probability, b: Probability, top: Int, bottom: Int) {
+  require 0 < bottom
+
+  claim if not b.is_below(a) and b.numerator.value() * bottom <= top * b.denominator.value() {
+    a.numerator.value() * bottom <= top * a.denominator.value()
+  }
+}
+
+// Comparing with what `scaled` returns is comparing with p * tests / place, even if that's over 1.
+proof fn scaled_compares(
+  own: Probability?,
+  q: Probability,
+  p: Probability,
+  place: Int,
+  tests: Int,
+) {
+  require 0 < place, 0 < tests
+  require if own is some(found) {
+    is_scaled(found, p, place, tests)
+  } else {
+    p.numerator.value() * tests > p.denominator.value() * place
+  }
+
+  claim is_at_most_scaled(q, p, place, tests) == not (own is some(found) and found.is_below(q))
+
+  if own is some(found) {
+    spec (top, bottom) = (p.numerator.value() * tests, p.denominator.value() * place)
+    order_carries_over(q, found, top, bottom)
+    below_carries_over(found, q, top, bottom)
+  }
+}
+
+proof fn below_carries_over(a: Probability, b: Probability, top: Int, bottom: Int) {
+  require a.is_fraction(top, bottom)
+
+  claim if a.is_below(b) { top * b.denominator.value() < b.numerator.value() * bottom }
+}
+
+proof fn least_goes_by_p_values(q: Probability, rows: [Ranked], others: [Ranked], from: Int) {
+  require rows.size == others.size, is_least_scaled(q, rows, from)
+  require every i in 0..rows.size { identical(rows[i].p_value, others[i].p_value) }
+
+  claim is_least_scaled(q, others, from)
+}
+
+// The least value is at most the cutoff exactly when one of those tests meets its threshold.
+proof fn least_meets_cutoff(q: Probability, rows: [Ranked], from: Int, cutoff: Probability) {
+  require is_least_scaled(q, rows, from)
+
+  claim (not cutoff.is_below(q))
+    == any j in from..rows.size { meets_threshold(rows[j].p_value, j + 1, rows.size, cutoff) }
+
+  prove every j in from..rows.size {
+    if meets_threshold(rows[j].p_value, j + 1, rows.size, cutoff) {
+      not cutoff.is_below(q)
+    } else {
+      not is_scaled(q, rows[j].p_value, j + 1, rows.size) or cutoff.is_below(q)
+    }
+  } by {
+    threshold_by_scaling(q, rows[j].p_value, j + 1, rows.size, cutoff)
+  }
+}
+
+proof fn threshold_by_scaling(
+  q: Probability,
+  p: Probability,
+  place: Int,
+  tests: Int,
+  cutoff: Probability,
+) {
+  require 0 < place, 0 < tests, is_at_most_scaled(q, p, place, tests)
+
+  claim if meets_threshold(p, place, tests, cutoff) {
+    not cutoff.is_below(q)
+  } else {
+    not is_scaled(q, p, place, tests) or cutoff.is_below(q)
+  }
+}
