@@ -1,4 +1,25 @@
 // Counts gene names. They match exactly, and each counts once however often it's given.
+part proofs/genes
+
+// Each of the names once, in the order in which they first appear.
+pub spec fn once_each(names: [Str]) -> [Str] {
+  claim result.all_distinct(name => name)
+  claim every name in names { result.has(name) }, every name in result { names.has(name) }
+
+  last = names.last() else return []
+  earlier = once_each(names[..names.size - 1])
+  if earlier.has(last) { earlier } else { earlier + [last] }
+}
+
+// How many different genes of the universe are among `names`.
+pub spec fn measured_count(universe: [Str], names: [Str]) -> Int {
+  once_each(universe).count(gene => names.has(gene))
+}
+
+// How many different genes of the universe are in both the list and the category.
+pub spec fn shared_count(universe: [Str], list: [Str], category: [Str]) -> Int {
+  once_each(universe).count(gene => list.has(gene) and category.has(gene))
+}
 
 // A gene list, within the universe of genes that were measured.
 pub type GeneList {
@@ -12,7 +33,29 @@ pub type GeneList {
 // How many measured genes a category has, and which of them are in the list, in the list's order.
 pub data Overlap { category_size: Size, shared: List<Text> }
 
+// Whether this was made from those names.
+pub spec fn GeneList.is_of(self, universe: [Str], list: [Str]) -> Bool {
+  every gene: Text {
+    @universe.has(gene) == universe.has(gene)
+      and @listed.has(gene) == (universe.has(gene) and list.has(gene))
+  }
+}
+
+pub spec fn GeneList.has_overlap(self, category: [Text], overlap: Overlap) -> Bool {
+  overlap.category_size == @universe.keys().count(gene => category.has(gene))
+    and overlap.shared.all_distinct(gene => gene)
+    and every gene: Text {
+      overlap.shared.has(gene) == (@listed.has(gene) and @universe.has(gene) and category.has(gene))
+    }
+}
+
 pub fn GeneList.new(universe: [Str], list: [Str]) -> GeneList {
+  claim result.is_of(universe, list)
+  claim result.dropped.all_distinct(gene => gene)
+  claim every gene: Text {
+    result.dropped.has(gene) == (list.has(gene) and not universe.has(gene))
+  }
+
   measured = set_of(universe)
   given = set_of(list)
   GeneList {
@@ -28,12 +71,22 @@ pub fn GeneList.universe_size(self) -> Size { @universe.size }
 
 // The time goes by the size of the category, and not that of the list or the universe.
 pub fn GeneList.overlap(self, category: [Text]) -> Overlap {
+  claim @has_overlap(category, result)
+
   members = Set.of(category).intersection(@universe)
+  proof same_names_same_size(members.keys(), @universe.keys().filter(gene => category.has(gene)))
   Overlap { category_size: members.size, shared: @listed.intersection(members).into_list() }
 }
 
 fn set_of(names: [Str]) -> Set<Text> {
+  claim every name: Text { result.has(name) == names.has(name) }
+
   var set = Set<Text>()
-  for name in names { set.add(name) }
+  for at, name in names {
+    invariant every other: Text { set.has(other) == names[..at].has(other) }
+
+    set.add(name)
+  }
+
   set
 }

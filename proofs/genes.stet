@@ -1,0 +1,60 @@
+// Lemmas about counting different names.
+part of genes
+
+// Two lists with the same names, each once, are the same length.
+proof fn same_names_same_size<Name: Exact>(xs: [Name], ys: [Name]) {
+  require xs.all_distinct(x => x), ys.all_distinct(y => y)
+  require every x in xs { ys.has(x) }, every y in ys { xs.has(y) }
+
+  claim xs.size == ys.size
+
+  pigeonhole(xs, x => x, ys)
+  pigeonhole(ys, y => y, xs)
+}
+
+pub proof fn GeneList.sizes_are_counts(self, universe: [Str], list: [Str]) {
+  require @is_of(universe, list)
+
+  claim @universe_size() == once_each(universe).size, @size() == measured_count(universe, list)
+  claim (@size() > 0) == any gene in list { universe.has(gene) }
+
+  same_names_same_size(@universe.keys(), once_each(universe))
+  same_names_same_size(@listed.keys(), once_each(universe).filter(gene => list.has(gene)))
+  prove every gene in list { not universe.has(gene) or @listed.has(gene) }
+}
+
+pub proof fn GeneList.overlap_is_counts(
+  self,
+  universe: [Str],
+  list: [Str],
+  category: [Text],
+  overlap: Overlap,
+) {
+  require @is_of(universe, list), @has_overlap(category, overlap)
+
+  claim overlap.category_size == measured_count(universe, category)
+  claim overlap.shared.size == shared_count(universe, list, category)
+  claim overlap.shared.all_distinct(gene => gene)
+  claim every gene: Text {
+    overlap.shared.has(gene) == (universe.has(gene) and list.has(gene) and category.has(gene))
+  }
+
+  spec measured = once_each(universe)
+  same_names_same_size(
+    @universe.keys().filter(gene => category.has(gene)),
+    measured.filter(gene => category.has(gene)),
+  )
+  same_names_same_size(
+    overlap.shared,
+    measured.filter(gene => list.has(gene) and category.has(gene)),
+  )
+}
+
+// No cell of a table that's counted from names is negative.
+pub proof fn counts_are_possible(universe: [Str], list: [Str], category: [Str]) {
+  spec shared = shared_count(universe, list, category)
+  spec (in_list, in_category) = (measured_count(universe, list), measured_count(universe, category))
+
+  claim 0 <= shared <= min(in_list, in_category)
+  claim in_list + in_category - shared <= once_each(universe).size
+}
