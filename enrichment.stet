@@ -65,25 +65,78 @@ pub fn study(
   smallest: Size = 0,
   largest: Size? = none,
 ) -> Study fails StudyError {
+  spec has_repeat = not categories.all_distinct(category => category.name)
+  spec has_crossed_limits = largest is some(most) and smallest > most
+
+  claim fails == (has_repeat or has_crossed_limits or not any gene in list { universe.has(gene) })
+  claim if succeeds {
+    has_row_for_each(result.rows, categories, universe, smallest, largest)
+  }
+
+  claim if succeeds {
+    every row in result.rows {
+      row.index < categories.size
+        and row.is_for(categories[row.index], universe, list)
+        and row.table.has_p_value(alternative, row.p_value)
+        and row.has_effect_of_table()
+    }
+  }
+
+  claim if succeeds { are_ranked(result.rows, cutoff) }
+  claim if succeeds {
+    lists_sizes(
+      result.untested,
+      categories.filter(category => not category.is_tested(universe, smallest, largest)),
+      universe,
+    )
+  }
+
+  claim if succeeds {
+    result.dropped.all_distinct(gene => gene) and every gene: Text {
+      result.dropped.has(gene) == (list.has(gene) and not universe.has(gene))
+    }
+  }
+
   if repeated_name(categories) is some(name) { fail :repeated_category(name) }
   if largest is some(most) and smallest > most { fail :smallest_over_largest }
-  genes = GeneList.new(universe, list)
-  if genes.size() == 0 { fail :no_gene_in_universe }
+  gene_list = GeneList.new(universe, list)
+  proof gene_list.sizes_are_counts(universe, list)
+  if gene_list.size() == 0 { fail :no_gene_in_universe }
 
   var tested = List<Counted>(), untested = List<Untested>()
   for index, category in categories {
-    overlap = genes.overlap(category.genes)
+    invariant tested.size
+      == categories[..index].count(each => each.is_tested(universe, smallest, largest))
+    invariant are_rising(tested)
+    invariant every counted in tested {
+      counted.index < index
+        and categories[counted.index].is_tested(universe, smallest, largest)
+        and counted.is_for(categories[counted.index], universe, list)
+    }
+
+    invariant every i in 0..index {
+      not categories[i].is_tested(universe, smallest, largest)
+        or any counted in tested { counted.index == i }
+    }
+
+    invariant lists_sizes(
+      untested,
+      categories[..index].filter(each => not each.is_tested(universe, smallest, largest)),
+      universe,
+    )
+
+    overlap = gene_list.overlap(category.genes)
+    proof gene_list.overlap_is_counts(universe, list, category.genes, overlap)
+    proof genes.counts_are_possible(universe, list, category.genes)
     if is_testable(overlap.category_size, smallest, largest) {
-      table = table_of(overlap, genes)
+      table = table_of(overlap, gene_list)
       tested.push(Counted { index, name: category.name, table, shared: overlap.shared })
     } else {
       untested.push(Untested { name: category.name, size: overlap.category_size })
     }
   }
 
-  ranked = rank(p_values(tested.map(counted => counted.table), alternative), cutoff)
-  rows = ranked.map(test => study_row(test, tested[test.index]))
-  Study { rows, dropped: genes.dropped, untested }
+  Study { rows: ranked_rows(tested, alternative, cutoff), dropped: gene_list.dropped, untested }
 }
 
 // A category that's to be tested.
@@ -92,8 +145,16 @@ data Counted { index: Size, name: Text, table: Table, shared: List<Text> }
 
 // Returns the first name that an earlier category has too.
 fn repeated_name(categories: [Category]) -> Text? {
+  claim (result is none) == categories.all_distinct(category => category.name)
+  claim if result is some(name) { categories.count(category => category.name == name) >= 2 }
+
   var seen = Set<Text>()
-  for category in categories {
+  for at, category in categories {
+    invariant categories[..at].all_distinct(each => each.name)
+    invariant every name: Text {
+      seen.has(name) == any each in categories[..at] { each.name == name }
+    }
+
     if not seen.add(category.name) { return category.name }
   }
 
@@ -104,18 +165,56 @@ fn is_testable(size: Size, smallest: Size, largest: Size?) -> Bool {
   size > 0 and smallest <= size and size <= (largest else size)
 }
 
-fn table_of(overlap: Overlap, genes: GeneList) -> Table {
+fn table_of(overlap: Overlap, list: GeneList) -> Table {
+  // So the panic can't be reached.
+  proved require overlap.shared.size <= min(list.size(), overlap.category_size)
+  proved require list.size() + overlap.category_size - overlap.shared.size <= list.universe_size()
+
   Table.of_overlap(
     overlap.shared.size,
-    genes.size(),
+    list.size(),
     overlap.category_size,
-    genes.universe_size(),
+    list.universe_size(),
   ) catch _ {
     panic("real genes gave impossible counts")
   }
 }
 
+fn ranked_rows(tested: [Counted], alternative: Alternative, cutoff: Probability) -> List<StudyRow> {
+  proved require are_rising(tested)
+
+  claim result.size == tested.size and result.all_distinct(row => row.index)
+  claim every row in result {
+    any counted in tested { counted.is_in(row) }
+  }
+
+  claim every counted in tested {
+    any row in result { row.index == counted.index }
+  }
+
+  claim every row in result {
+    row.table.has_p_value(alternative, row.p_value) and row.has_effect_of_table()
+  }
+
+  claim are_ranked(result, cutoff)
+
+  ranked = rank(p_values(tested.map(counted => counted.table), alternative), cutoff)
+  var rows = List<StudyRow>()
+  for at, test in ranked {
+    invariant rows.size == at
+      and every i in 0..at { is_row_of(rows[i], ranked[i], tested[ranked[i].index]) }
+
+    rows.push(study_row(test, tested[test.index]))
+  }
+
+  proof rows_cover_tests(rows, ranked, tested)
+  proof rows_keep_ranking(rows, ranked, tested, cutoff)
+  rows
+}
+
 fn study_row(test: Ranked, counted: Counted) -> StudyRow {
+  claim is_row_of(result, test, counted)
+
   fold = fold_of(counted.table)
   StudyRow {
     index: counted.index,

@@ -2,13 +2,13 @@
 
 pub module
 
-part definition, enrichment, gmt, proofs/fisher
+part definition, enrichment, gmt, study_definition, proofs/enrichment, proofs/fisher
 
 must only panic explicitly
 
 import big { Nat }
 import ./counting { combinations, factorial }
-import ./genes { GeneList, Overlap }
+import ./genes { GeneList, Overlap, measured_count, once_each, shared_count }
 import ./hypergeometric { Draw }
 import ./probability
 import ./ranking

@@ -35,6 +35,13 @@ pub spec fn is_ranking_of(rows: [Ranked], p_values: [Probability]) -> Bool {
   }
 }
 
+// The smallest p-values come first.
+pub spec fn is_smallest_first(rows: [Ranked]) -> Bool {
+  every i in 0..rows.size {
+    every j in 0..i { not rows[i].p_value.is_below(rows[j].p_value) }
+  }
+}
+
 // A test's rank is one more than the number of smaller p-values, since those are exactly the rows
 // before that place.
 pub spec fn has_exact_ranks(rows: [Ranked]) -> Bool {

@@ -82,7 +82,7 @@ proof fn below_carries_over(a: Probability, b: Probability, top: Int, bottom: In
   claim if a.is_below(b) { top * b.denominator.value() < b.numerator.value() * bottom }
 }
 
-proof fn least_goes_by_p_values(q: Probability, rows: [Ranked], others: [Ranked], from: Int) {
+pub proof fn least_goes_by_p_values(q: Probability, rows: [Ranked], others: [Ranked], from: Int) {
   require rows.size == others.size, is_least_scaled(q, rows, from)
   require every i in 0..rows.size { identical(rows[i].p_value, others[i].p_value) }
 
