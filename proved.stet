@@ -1,5 +1,6 @@
 // Laws that the package keeps. This file is only here for its proofs.
-import ./fisher { Probability, Table }
+import ./fisher { Alternative, Category, Probability, Table }
+import ./genes { are_same_names }
 import ./probability
 import ./ranking { meets_threshold }
 
@@ -81,5 +82,117 @@ proof fn thresholds_only_loosen(
 
   claim if meets_threshold(p, place, tests, cutoff) and not p.is_below(q) {
     meets_threshold(q, later, tests, cutoff)
+  }
+}
+
+// Adjusting never makes a test look more significant than it is, or than one with a smaller or
+// equal p-value. So ties have the same adjusted p-value.
+pub proof fn adjusting_flatters_no_test(
+  p_values: [Probability],
+  cutoff: Probability,
+  at: Size,
+  other: Size,
+) {
+  require at < p_values.size, other < p_values.size
+
+  claim if fisher.rank(p_values, cutoff) returns rows {
+    not rows[at].adjusted.is_below(rows[at].p_value)
+  }
+
+  claim if fisher.rank(p_values, cutoff) returns rows {
+    if rows[at].adjusted.is_below(rows[other].adjusted) {
+      rows[at].p_value.is_below(rows[other].p_value)
+    }
+  }
+
+  if fisher.rank(p_values, cutoff) returns rows {
+    ranking.least_is_no_smaller(rows, at, rows[at].adjusted)
+    ranking.least_follows_p_values(rows, at, other, rows[at].adjusted, rows[other].adjusted)
+  }
+}
+
+// Whatever the list is, the same categories are tested, so none can be chosen for its overlap.
+pub proof fn the_list_picks_no_tests(
+  universe: [Str],
+  list: [Str],
+  other_list: [Str],
+  categories: [Category],
+  cutoff: Probability,
+  alternative: Alternative,
+  smallest: Size,
+  largest: Size?,
+) {
+  claim if fisher.study(
+    universe, list, categories, cutoff, alternative, smallest, largest,
+  ) returns a {
+    if fisher.study(
+      universe, other_list, categories, cutoff, alternative, smallest, largest,
+    ) returns b {
+      a.rows.size == b.rows.size and a.untested == b.untested and every row in a.rows {
+        any other in b.rows { other.index == row.index }
+      }
+    }
+  }
+}
+
+// Repeating or reordering genes, in the universe, the list or any category, changes no number in
+// any row.
+pub proof fn repeats_and_order_change_nothing(
+  universe: [Str],
+  list: [Str],
+  categories: [Category],
+  same_universe: [Str],
+  same_list: [Str],
+  same_categories: [Category],
+  cutoff: Probability,
+  alternative: Alternative,
+  smallest: Size,
+  largest: Size?,
+) {
+  require are_same_names(universe, same_universe), are_same_names(list, same_list)
+  require categories.size == same_categories.size,
+    every i in 0..categories.size {
+      are_same_names(categories[i].genes, same_categories[i].genes)
+    }
+
+  claim if fisher.study(
+    universe, list, categories, cutoff, alternative, smallest, largest,
+  ) returns a {
+    if fisher.study(
+      same_universe, same_list, same_categories, cutoff, alternative, smallest, largest,
+    ) returns b {
+      a.rows.size == b.rows.size
+        and every i in 0..a.rows.size { a.rows[i].has_numbers_of(b.rows[i]) }
+    }
+  }
+
+  if fisher.study(universe, list, categories, cutoff, alternative, smallest, largest) returns a {
+    if fisher.study(
+      same_universe, same_list, same_categories, cutoff, alternative, smallest, largest,
+    ) returns b {
+      prove every i in 0..categories.size {
+        genes.count_alike(
+          universe,
+          list,
+          categories[i].genes,
+          same_universe,
+          same_list,
+          same_categories[i].genes,
+        )
+      } by {
+        genes.counts_go_by_names(
+          universe,
+          list,
+          categories[i].genes,
+          same_universe,
+          same_list,
+          same_categories[i].genes,
+        )
+      }
+
+      prove fisher.has_tables_of(a.rows, b.rows)
+      prove fisher.has_tables_of(b.rows, a.rows)
+      fisher.rows_go_by_tables(a.rows, b.rows, alternative, cutoff)
+    }
   }
 }

@@ -1,6 +1,6 @@
 // Ranks many tests, adjusts their p-values by Benjamini and Hochberg's procedure, and applies a
 // false discovery cutoff.
-part proofs/ranking
+part proofs/agreement, proofs/ranking
 
 import big { Nat }
 import ./probability { Probability }

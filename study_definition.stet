@@ -77,12 +77,16 @@ pub spec fn are_ranked(rows: [StudyRow], cutoff: Probability) -> Bool {
     and ranking.is_adjusted(tests, cutoff)
 }
 
-pub spec fn as_tests(rows: [StudyRow]) -> [Ranked] {
-  rows.map(row => Ranked {
-    index: row.index,
-    rank: row.rank,
-    p_value: row.p_value,
-    adjusted: row.adjusted,
-    passes: row.passes,
-  })
+pub spec fn as_tests(rows: [StudyRow]) -> [Ranked] { rows.map(row => row.as_test()) }
+
+pub spec fn StudyRow.as_test(self) -> Ranked {
+  Ranked { index: @index, rank: @rank, p_value: @p_value, adjusted: @adjusted, passes: @passes }
+}
+
+// Whether two rows have the same numbers and verdicts, however their fractions are written.
+pub spec fn StudyRow.has_numbers_of(self, other: StudyRow) -> Bool {
+  @as_test().agrees_with(other.as_test())
+    and @table == other.table
+    and @fold.is_fraction(other.fold.numerator.value(), other.fold.denominator.value())
+    and @direction == other.direction
 }

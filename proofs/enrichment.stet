@@ -69,3 +69,96 @@ proof fn rows_keep_ranking(
     ranking.least_goes_by_p_values(rows[i].adjusted, ranked, as_tests(rows), i)
   }
 }
+
+// Whether each of the other rows' categories has the same table in `rows`.
+internal spec fn has_tables_of(rows: [StudyRow], others: [StudyRow]) -> Bool {
+  every other in others {
+    any row in rows { row.index == other.index and row.table == other.table }
+  }
+}
+
+internal spec fn follow_from_tables(
+  rows: [StudyRow],
+  alternative: Alternative,
+  cutoff: Probability,
+) -> Bool {
+  rows.all_distinct(row => row.index) and are_ranked(rows, cutoff) and every row in rows {
+    row.table.has_p_value(alternative, row.p_value) and row.has_effect_of_table()
+  }
+}
+
+// The categories' tables settle every other number in a study.
+internal proof fn rows_go_by_tables(
+  a: [StudyRow],
+  b: [StudyRow],
+  alternative: Alternative,
+  cutoff: Probability,
+) {
+  require has_tables_of(a, b), has_tables_of(b, a)
+  require follow_from_tables(a, alternative, cutoff), follow_from_tables(b, alternative, cutoff)
+
+  claim a.size == b.size and every i in 0..a.size { a[i].has_numbers_of(b[i]) }
+
+  tests_go_by_tables(a, b, alternative, cutoff)
+  tests_go_by_tables(b, a, alternative, cutoff)
+  ranking.rankings_agree(as_tests(a), as_tests(b), cutoff)
+  prove every i in 0..a.size { a[i].has_numbers_of(b[i]) } by {
+    prove a[i].as_test().agrees_with(b[i].as_test())
+    prove a[i].table == b[i].table
+    effect_goes_by_table(a[i], b[i])
+  }
+}
+
+proof fn tests_go_by_tables(
+  a: [StudyRow],
+  b: [StudyRow],
+  alternative: Alternative,
+  cutoff: Probability,
+) {
+  require has_tables_of(b, a)
+  require follow_from_tables(a, alternative, cutoff), follow_from_tables(b, alternative, cutoff)
+
+  claim a.size <= b.size
+  claim every x in as_tests(a) {
+    any y in as_tests(b) { x.is_same_test(y) }
+  }
+
+  pigeonhole(a, row => row.index, b.map(row => row.index))
+  prove every i in 0..a.size {
+    any y in as_tests(b) { a[i].as_test().is_same_test(y) }
+  } by {
+    if b.find_where(row => row.index == a[i].index and row.table == a[i].table) is some(j) {
+      p_value_goes_by_table(a[i].table, alternative, a[i].p_value, b[j].p_value)
+      prove a[i].as_test().is_same_test(as_tests(b)[j])
+    }
+  }
+}
+
+proof fn p_value_goes_by_table(
+  table: Table,
+  alternative: Alternative,
+  p: Probability,
+  q: Probability,
+) {
+  require table.has_p_value(alternative, p), table.has_p_value(alternative, q)
+
+  claim ranking.are_equal(p, q)
+
+  spec top = table.shifts().sum(shift => table.counted(shift, alternative))
+  spec bottom = table.shifts().sum(shift => table.arrangements(shift))
+  same_denominator(p, q, top, top, bottom)
+  same_denominator(q, p, top, top, bottom)
+}
+
+proof fn effect_goes_by_table(a: StudyRow, b: StudyRow) {
+  require a.table == b.table, a.has_effect_of_table(), b.has_effect_of_table()
+
+  claim a.fold.is_fraction(b.fold.numerator.value(), b.fold.denominator.value())
+  claim a.direction == b.direction
+
+  counting.cancel_factor(
+    a.fold.numerator.value() * b.fold.denominator.value(),
+    b.fold.numerator.value() * a.fold.denominator.value(),
+    (a.table.a + a.table.b) * (a.table.a + a.table.c),
+  )
+}

@@ -58,3 +58,46 @@ pub proof fn counts_are_possible(universe: [Str], list: [Str], category: [Str]) 
   claim 0 <= shared <= min(in_list, in_category)
   claim in_list + in_category - shared <= once_each(universe).size
 }
+
+// Whether two lists differ only in their order and their repeats.
+pub spec fn are_same_names(xs: [Str], ys: [Str]) -> Bool {
+  (every x in xs { ys.has(x) }) and every y in ys { xs.has(y) }
+}
+
+pub spec fn count_alike(
+  universe: [Str],
+  list: [Str],
+  category: [Str],
+  same_universe: [Str],
+  same_list: [Str],
+  same_category: [Str],
+) -> Bool {
+  once_each(universe).size == once_each(same_universe).size
+    and measured_count(universe, list) == measured_count(same_universe, same_list)
+    and measured_count(universe, category) == measured_count(same_universe, same_category)
+    and shared_count(universe, list, category)
+      == shared_count(same_universe, same_list, same_category)
+}
+
+pub proof fn counts_go_by_names(
+  universe: [Str],
+  list: [Str],
+  category: [Str],
+  same_universe: [Str],
+  same_list: [Str],
+  same_category: [Str],
+) {
+  require are_same_names(universe, same_universe), are_same_names(list, same_list)
+  require are_same_names(category, same_category)
+
+  claim count_alike(universe, list, category, same_universe, same_list, same_category)
+
+  spec (xs, ys) = (once_each(universe), once_each(same_universe))
+  same_names_same_size(xs, ys)
+  same_names_same_size(xs.filter(x => list.has(x)), ys.filter(y => same_list.has(y)))
+  same_names_same_size(xs.filter(x => category.has(x)), ys.filter(y => same_category.has(y)))
+  same_names_same_size(
+    xs.filter(x => list.has(x) and category.has(x)),
+    ys.filter(y => same_list.has(y) and same_category.has(y)),
+  )
+}

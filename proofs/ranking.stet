@@ -122,3 +122,67 @@ proof fn threshold_by_scaling(
     not is_scaled(q, p, place, tests) or cutoff.is_below(q)
   }
 }
+
+// Each later test has a p-value that's no smaller, and a place that's at most the number of tests.
+pub proof fn least_is_no_smaller(rows: [Ranked], at: Int, least: Probability) {
+  require is_smallest_first(rows), 0 <= at < rows.size, is_least_scaled(least, rows, at)
+
+  claim not least.is_below(rows[at].p_value)
+
+  prove every j in at..rows.size {
+    if is_scaled(least, rows[j].p_value, j + 1, rows.size) { not least.is_below(rows[at].p_value) }
+  } by {
+    spec p = rows[at].p_value
+    scaling_keeps_order(p, p, rows.size, rows[j].p_value, j + 1, rows.size)
+    scaled_compares(least, p, rows[j].p_value, j + 1, rows.size)
+  }
+}
+
+pub proof fn least_follows_p_values(
+  rows: [Ranked],
+  at: Int,
+  other: Int,
+  least: Probability,
+  of_other: Probability,
+) {
+  require is_smallest_first(rows), 0 <= at < rows.size, 0 <= other < rows.size
+  require is_least_scaled(least, rows, at), is_least_scaled(of_other, rows, other)
+
+  claim rows[at].p_value.is_below(rows[other].p_value) or not least.is_below(of_other)
+
+  prove every j in at..rows.size {
+    if is_scaled(least, rows[j].p_value, j + 1, rows.size)
+        and not rows[at].p_value.is_below(rows[other].p_value) {
+      not least.is_below(of_other)
+    }
+  } by {
+    if j < other {
+      probability.order_is_transitive(rows[j].p_value, rows[at].p_value, rows[other].p_value)
+      scaling_keeps_order(
+        of_other,
+        rows[other].p_value,
+        other + 1,
+        rows[j].p_value,
+        j + 1,
+        rows.size,
+      )
+    }
+
+    scaled_compares(least, of_other, rows[j].p_value, j + 1, rows.size)
+  }
+}
+
+// A p-value that's no smaller, at a place that's no later, is scaled to no less.
+proof fn scaling_keeps_order(
+  q: Probability,
+  p: Probability,
+  place: Int,
+  larger: Probability,
+  earlier: Int,
+  tests: Int,
+) {
+  require not larger.is_below(p), 0 < earlier <= place, 0 < tests
+  require is_at_most_scaled(q, p, place, tests)
+
+  claim is_at_most_scaled(q, larger, earlier, tests)
+}
