@@ -107,7 +107,6 @@ pub fn study(
   for index, category in categories {
     invariant tested.size
       == categories[..index].count(each => each.is_tested(universe, smallest, largest))
-    invariant are_rising(tested)
     invariant every counted in tested {
       counted.index < index
         and categories[counted.index].is_tested(universe, smallest, largest)
@@ -118,12 +117,6 @@ pub fn study(
       not categories[i].is_tested(universe, smallest, largest)
         or any counted in tested { counted.index == i }
     }
-
-    invariant lists_sizes(
-      untested,
-      categories[..index].filter(each => not each.is_tested(universe, smallest, largest)),
-      universe,
-    )
 
     overlap = gene_list.overlap(category.genes)
     proof gene_list.overlap_is_counts(universe, list, category.genes, overlap)
@@ -150,7 +143,6 @@ fn repeated_name(categories: [Category]) -> Text? {
 
   var seen = Set<Text>()
   for at, category in categories {
-    invariant categories[..at].all_distinct(each => each.name)
     invariant every name: Text {
       seen.has(name) == any each in categories[..at] { each.name == name }
     }
@@ -200,12 +192,7 @@ fn ranked_rows(tested: [Counted], alternative: Alternative, cutoff: Probability)
 
   ranked = rank(p_values(tested.map(counted => counted.table), alternative), cutoff)
   var rows = List<StudyRow>()
-  for at, test in ranked {
-    invariant rows.size == at
-      and every i in 0..at { is_row_of(rows[i], ranked[i], tested[ranked[i].index]) }
-
-    rows.push(study_row(test, tested[test.index]))
-  }
+  for test in ranked { rows.push(study_row(test, tested[test.index])) }
 
   proof rows_cover_tests(rows, ranked, tested)
   proof rows_keep_ranking(rows, ranked, tested, cutoff)

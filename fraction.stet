@@ -53,6 +53,5 @@ pub fn Fraction.scientific(self, significant: Digits) -> Text {
   whole = quotient(@numerator, @denominator)
   tens = whole.decimal().size - 1
   proof digit_count(whole.value(), tens + 1)
-  proof big.at_most_quotient(power(10, tens + 1), @numerator.value(), @denominator.value())
   scientific_form(@numerator, @denominator.mul(power_of_ten(tens)), tens, significant)
 }

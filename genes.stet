@@ -82,11 +82,7 @@ fn set_of(names: [Str]) -> Set<Text> {
   claim every name: Text { result.has(name) == names.has(name) }
 
   var set = Set<Text>()
-  for at, name in names {
-    invariant every other: Text { set.has(other) == names[..at].has(other) }
-
-    set.add(name)
-  }
+  for name in names { set.add(name) }
 
   set
 }

@@ -111,6 +111,7 @@ pub fn rank(p_values: [Probability], cutoff: Probability) -> List<Ranked> {
         and identical(rows[i].p_value, sorted[i].p_value)
     }
 
+    // This is what `least` holds.
     invariant if at == rows.size {
       least.is_fraction(1, 1)
     } else {
@@ -129,10 +130,6 @@ pub fn rank(p_values: [Probability], cutoff: Probability) -> List<Ranked> {
     proof least_steps_back(sorted, at, later, least)
     rows[at].adjusted = least
     rows[at].passes = least.compare(cutoff) <= 0
-  }
-
-  prove every i in 0..rows.size { is_least_scaled(rows[i].adjusted, rows, i) } by {
-    least_goes_by_p_values(rows[i].adjusted, sorted, rows, i)
   }
 
   prove every i in 0..rows.size {

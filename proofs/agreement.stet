@@ -44,6 +44,8 @@ pub proof fn rankings_agree(a: [Ranked], b: [Ranked], cutoff: Probability) {
   orders_agree(a, b, a.size)
   prove every i in 0..a.size { a[i].agrees_with(b[i]) } by {
     ranks_agree(a, b, i)
+
+    // Neither adjusted p-value is larger than the other, so they're equal.
     least_is_no_larger(a, b, i, a[i].adjusted, b[i].adjusted)
     least_is_no_larger(b, a, i, b[i].adjusted, a[i].adjusted)
     equals_compare_alike(cutoff, cutoff, a[i].adjusted, b[i].adjusted)
@@ -61,9 +63,6 @@ proof fn equals_compare_alike(
   claim p.is_below(q) == same_p.is_below(same_q)
 
   probability.order_is_transitive(p, same_p, q)
-  probability.order_is_transitive(same_p, same_q, q)
-  probability.order_is_transitive(same_p, p, same_q)
-  probability.order_is_transitive(p, q, same_q)
 }
 
 // Where two rankings first differed, each would have the other's test later, in opposite orders.

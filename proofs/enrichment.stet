@@ -46,7 +46,6 @@ proof fn rows_cover_tests(rows: [StudyRow], ranked: [Ranked], tested: [Counted])
   }
 
   spec indexes = tested.map(counted => counted.index)
-  prove rows.all_distinct(row => row.index)
   pigeonhole(rows, row => row.index, indexes)
 }
 
@@ -102,11 +101,7 @@ internal proof fn rows_go_by_tables(
   tests_go_by_tables(a, b, alternative, cutoff)
   tests_go_by_tables(b, a, alternative, cutoff)
   ranking.rankings_agree(as_tests(a), as_tests(b), cutoff)
-  prove every i in 0..a.size { a[i].has_numbers_of(b[i]) } by {
-    prove a[i].as_test().agrees_with(b[i].as_test())
-    prove a[i].table == b[i].table
-    effect_goes_by_table(a[i], b[i])
-  }
+  prove every i in 0..a.size { a[i].has_numbers_of(b[i]) } by { effect_goes_by_table(a[i], b[i]) }
 }
 
 proof fn tests_go_by_tables(
@@ -143,11 +138,6 @@ proof fn p_value_goes_by_table(
   require table.has_p_value(alternative, p), table.has_p_value(alternative, q)
 
   claim ranking.are_equal(p, q)
-
-  spec top = table.shifts().sum(shift => table.counted(shift, alternative))
-  spec bottom = table.shifts().sum(shift => table.arrangements(shift))
-  same_denominator(p, q, top, top, bottom)
-  same_denominator(q, p, top, top, bottom)
 }
 
 proof fn effect_goes_by_table(a: StudyRow, b: StudyRow) {

@@ -23,8 +23,6 @@ proof fn least_steps_back(rows: [Ranked], at: Int, later: Probability, least: Pr
   } by {
     smaller_is_at_most(least, later, rows[j].p_value, j + 1, rows.size)
   }
-
-  if at + 1 == rows.size { prove is_scaled(least, rows[at].p_value, at + 1, rows.size) }
 }
 
 proof fn smaller_is_at_most(
