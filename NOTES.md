@@ -1,7 +1,9 @@
 # Notes
 
 ## Open questions
-None.
+None. The owner settled four as they stood: Benjamini and Hochberg's procedure with a p-value on its
+threshold passing, two-sided by default, no limit on a table's size, and no other method for huge
+one-sided tests.
 
 ## Rules that must always hold
 1. A p-value is the exact fraction, however small it is. It's never 0, and never more than 1.
@@ -21,26 +23,15 @@ None.
     the gene list.
 
 ## Other rules
-- The cutoff is Benjamini and Hochberg's, and a p-value exactly on its threshold passes.
-- A test's adjusted p-value is the least p * tests / place, over it and all the tests ranked after
-  it, with places counted from 1. It's exact.
-- A test is two-sided unless the caller asks otherwise.
-- No table is refused for its size, and a huge one-sided test has no quicker method.
 - A table with an empty row or column is the only one with its margins, so its p-value is 1.
 - Equal p-values share a rank, as in 1, 2, 2, 4, and stay in the order in which they were given.
 - A probability in a string has six significant digits, as in `4.85714e-1`.
 - `parse` takes no sign, space or percent. It refuses a number with over 5,000 digits, or an exponent
   beyond 5,000, unless the caller raises `max_digits`.
-- In a study, names match exactly, case included, and a repeated gene counts once. Genes outside the
-  universe are dropped from the list and the categories before anything is counted.
-- A category is tested if it isn't empty and its size is within the limits, ends included, even if
-  it shares no gene with the list. A study that tests nothing has no rows, and isn't refused.
-- A row's shared genes are in the order in which the list first gives them. Dropped genes, each
-  once, and untested categories are in the order given.
-- A fold is (overlap / list size) / (category size / universe size), exactly, and is shown and
-  rounded as a probability is. Over 1 is enriched, under 1 is depleted, and exactly 1 is neither.
-- A study is refused if two categories have the same name, if the smallest size is over the largest,
-  or if no gene of the list is in the universe. If several apply, the error is the first of those.
-- In gene set text, empty lines, empty gene fields and one carriage return at a line's end are
-  ignored. Nothing else is trimmed, not even a byte order mark. Any other line with no tab or an
-  empty name is refused, by its number from 1, which counts the empty lines too.
+- A study that tests nothing has no rows, and isn't refused.
+- If a study could be refused for several reasons, a repeated name comes first, and then crossed
+  limits. The name that's given is the first to be repeated, even if that category isn't tested.
+- In gene set text, a line has a name, a description that's ignored and then any genes, separated by
+  tabs. Empty lines, empty gene fields and one carriage return at a line's end are ignored. Nothing
+  else is trimmed, not even a byte order mark. A refused line's number counts from 1, empty lines
+  included.

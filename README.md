@@ -2,7 +2,7 @@
 
 Fisher's exact test on two-by-two count tables, computed with long integers. Tied tables and
 extremely small probabilities need no tolerance, and a false discovery cutoff is applied to exact
-fractions, whatever digits you display.
+fractions, whatever digits you display. One call runs a whole enrichment study from gene names.
 
 Add it to a Stet program with `stet add path/to/this/folder bio/fisher`.
 
@@ -30,7 +30,31 @@ fn main() {
 2. table 0: 7.58e-2 false
 ```
 
-demo/main.stet is a longer example. To try it: `stet build demo/main.stet -o tmp/demo && tmp/demo`.
+If you have gene names, let `study` do the counting.
+
+```stet
+import bio/fisher { Probability }
+
+fn main() {
+  universe: List<Text> = List.filled_by(20, i => "g{i + 1}")
+  list = ["g3", "g1", "x9", "g2", "g3", "g4", "g5"]
+  categories = fisher.parse_gmt("even\t\tg1\tg6\tg7\tg8\nrich\t\tg1\tg2\tg3\tg4\tx9\n")
+
+  study = fisher.study(universe, list, categories, Probability.parse("0.05"))
+  Console.print("not measured: {study.dropped.join(" ")}")
+  for row in study.rows {
+    effect = "{row.fold.decimal(1)} {row.direction}"
+    Console.print("{row.rank}. {row.name}: {row.adjusted.scientific(3)} {row.passes}, {effect}")
+  }
+}
+```
+```text
+not measured: x9
+1. rich: 2.06e-3 true, 4.0 enriched
+2. even: 1.00e0 false, 1.0 neither
+```
+
+demo/main.stet is a longer example of ranking tables. To try it: `stet build demo/main.stet -o tmp/demo && tmp/demo`.
 
 | Call | What it does |
 |-|-|
@@ -39,11 +63,37 @@ demo/main.stet is a longer example. To try it: `stet build demo/main.stet -o tmp
 | `t.p_value()` | The two-sided p-value: the probability of a table that's no likelier than `t`. |
 | `t.p_value(:greater)`, `t.p_value(:less)` | The one-sided p-values, for enrichment and depletion. |
 | `fisher.p_values(tables, alternative)` | The same for many tables, on all the cores. |
-| `fisher.rank(tests, cutoff)` | Sorts p-values, smallest first, and applies Benjamini and Hochberg's procedure. Give it every test that you ran. Each row has `index`, `rank`, `p_value` and `passes`. |
+| `fisher.rank(tests, cutoff)` | Sorts p-values, smallest first, and applies Benjamini and Hochberg's procedure. Give it every test that you ran. Each row has `index`, `rank`, `p_value`, `adjusted` and `passes`. |
+| `fisher.study(universe, list, categories, cutoff)` | A whole study, as described below. It may also take `alternative`, `smallest` and `largest`. |
+| `Category { name, genes }`, `fisher.parse_gmt(text)` | One category, or all those in gene set text. A line with no tab or an empty name fails with a `GmtError`, which has its `line`. |
 | `p.fraction()` | Lowest terms, as in `17/35`. `p.numerator` and `p.denominator` aren't reduced. |
 | `p.decimal(places)`, `p.scientific(significant)` | `0.4857` or `4.857e-1`, rounded once, with ties to even. |
 | `p.compare(q)` | -1, 0 or 1, exactly. |
 | `Probability.parse(text)`, `Probability.of(1, 20)` | An exact cutoff, from `0.05`, `5e-8` or `1/20`, or from two integers. |
+
+A row's `adjusted` is the least p * tests / place, over it and the tests ranked after it, and the
+test passes exactly when that's at most the cutoff. It's a `Frozen<Probability>`, so that rows can
+share one, and you use it as you would any probability.
+
+## Studies
+Names match exactly, and a repeated gene counts once. Genes outside the universe are dropped from
+the list and the categories before anything is counted. A category is tested if it then isn't empty
+and its size is from `smallest` to `largest`, even if it shares no gene with the list. By default
+there are no limits, and the test is two-sided.
+
+| Field | What it holds |
+|-|-|
+| `rows` | A row for each tested category, ranked as `fisher.rank` does. |
+| `dropped` | The list's genes that aren't in the universe, each once, in the order given. |
+| `untested` | The other categories' `name` and `size`, in the order given. |
+| `row.name`, `row.index` | The category's name, and its position among those given, from 0. |
+| `row.table`, `row.shared` | Its table, and the genes that it shares with the list, in the list's order. |
+| `row.p_value`, `row.rank`, `row.adjusted`, `row.passes` | As in a plain ranking. |
+| `row.fold` | (overlap / list size) / (category size / universe size), as an exact `Fraction`. It has a probability's `fraction`, `decimal` and `scientific`, and can go in a string. |
+| `row.direction` | `:enriched`, `:depleted` or `:neither`, as the fold is over 1, under it or exactly 1. |
+
+A study fails with a `StudyError`: `:repeated_category(name)`, `:smallest_over_largest` or
+`:no_gene_in_universe`. The last usually means the wrong kind of identifier.
 
 ## Speed
 The package steps from one table to the next by a small multiplication and an exact division, done in
@@ -58,6 +108,9 @@ come from bench/main.stet.
 | One table with margins of 1,000,000 and p = 0.05, two-sided | 0.3 s |
 | The same table, one-sided | 58 s |
 | Those margins with p = 10^-113625, two-sided, which is about the worst case | 73 s, in 14 MB |
+
+A study of 20,000 genes and 15,000 categories, with a million names in all, takes about 0.3 s on four
+cores, reading its text included. test/real_study.stet runs it.
 
 The cost depends mostly on the smallest of the four margins. Time grows at worst with its square, and
 memory in proportion to it. So a short row beside counts of billions is quick, but a table whose
@@ -90,12 +143,31 @@ shortcuts. The proof reaches from there down to the long-integer arithmetic.
 - A test passes exactly when it, or one ranked after it, has p <= place / tests * cutoff, in exact
   fractions, where places count from 1.
 - No test passes with a p-value over the cutoff, or while one with a smaller or equal p-value fails.
+- A test's adjusted p-value is exactly the least p * tests / place, over it and those ranked after
+  it, and it passes exactly when that's at most the cutoff.
+- An adjusted p-value is never below the test's own p-value, or below the adjusted one of a test
+  with a smaller or equal p-value.
+
+**Studies.** study_definition.stet says what a result is, in terms of the names that were given.
+These rely on a ranking's order too.
+- A study is refused exactly when two categories have the same name, the smallest size is over the
+  largest, or no gene of the list is in the universe.
+- There's one row for each category that isn't empty and is within the limits, and no other row. The
+  rest are listed with their sizes, in order. Which are tested never depends on the list.
+- A row's table counts each gene of the universe once, by whether it's in the list and the category,
+  and its p-value is that table's. Its fold and direction are exact.
+- The rows are ranked, adjusted and passed as a plain ranking of all the tested categories is, with
+  ties in the order given.
+- The shared genes and the dropped ones are the right ones, each once. Their order is only tested.
+- Repeating or reordering genes, in the universe, the list or any category, never changes a number
+  in any row.
 
 **Reading and writing.** notation.stet says what number a text stands for.
 - `parse` accepts exactly the decimals and fractions from 0 to 1 that are within `max_digits`, and
   gives the number that was written. `Probability.of` does the same for two integers.
 - `decimal`, `scientific` and a probability in a string show the exact fraction, rounded once to the
-  nearest, with ties to even, and with the right number of digits and the right exponent.
+  nearest, with ties to even, and with the right number of digits and the right exponent. So do a
+  fold's.
 
 **Returning.** `p_value` always ends, its divisions leave no remainder, and the tables that it adds
 up never outnumber all of them. Nowhere in the package's own code can an index be out of range, a
@@ -115,7 +187,11 @@ Only a bug could break one of these, and the call would then panic.
 - That the two checks above always pass.
 - That p-values near 1 are ranked about as fast as others, and that a batch's costly tables are
   shared among the cores. test/speed.stet times both.
-- Which error `parse` gives for a text that it refuses, and the wording of the messages.
+- Which error `parse` or `study` gives for what it refuses, and the wording of the messages.
+- What `parse_gmt` reads and refuses.
+- The order of a study's shared and dropped genes, and how long a study takes. Generated studies are
+  compared with counting by hand, and test/real_study.stet compares two of the usual size with
+  answers from Python.
 - That the definition itself is Fisher's test. The p-values are compared with a plain version on
   every table with counts under 8, on generated ones and on ties and near ties. test/real_size.stet
   compares 60,000 p-values and four very large tables with answers from Python.
