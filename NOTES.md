@@ -1,9 +1,15 @@
 # Notes
 
 ## Open questions
-None. The owner settled four as they stood: Benjamini and Hochberg's procedure with a p-value on its
-threshold passing, two-sided by default, no limit on a table's size, and no other method for huge
-one-sided tests.
+- Is a category that's left out for sharing too few genes still a test? The ticket doesn't say. Here
+  it is, and only its row goes, since rule 12 forbids choosing the tests by the list. Correcting for
+  just the rows that stay would pass findings that the cutoff doesn't support.
+- Should the rows that stay be numbered again? Here they keep their ranks among all the tests, as
+  they do when the others are stripped out by hand, so the first row's rank may be over 1.
+
+The owner settled four others as they stood: Benjamini and Hochberg's procedure with a p-value on
+its threshold passing, two-sided by default, no limit on a table's size, and no other method for
+huge one-sided tests.
 
 ## Rules that must always hold
 1. A p-value is the exact fraction, however small it is. It's never 0, and never more than 1.
@@ -20,7 +26,12 @@ one-sided tests.
 10. A test passes exactly when its adjusted p-value is at most the cutoff.
 11. Repeating or reordering genes never changes a number in any row of a study.
 12. A study's correction counts every tested category, and which ones are tested never depends on
-    the gene list.
+    the gene list. So one that's left out for sharing too few genes still counts.
+13. No row shares fewer genes with the list than the smallest overlap.
+14. Every category that was given appears exactly once in a study's result: as a row, as left out or
+    as untested.
+15. The smallest overlap only takes rows away. It changes nothing in those that stay, and without it
+    nothing is left out.
 
 ## Other rules
 - A table with an empty row or column is the only one with its margins, so its p-value is 1.
@@ -28,7 +39,7 @@ one-sided tests.
 - A probability in a string has six significant digits, as in `4.85714e-1`.
 - `parse` takes no sign, space or percent. It refuses a number with over 5,000 digits, or an exponent
   beyond 5,000, unless the caller raises `max_digits`.
-- A study that tests nothing has no rows, and isn't refused.
+- A study that tests nothing, or leaves out all that it tests, has no rows, and isn't refused.
 - If a study could be refused for several reasons, a repeated name comes first, and then crossed
   limits. The name that's given is the first to be repeated, even if that category isn't tested.
 - In gene set text, a line has a name, a description that's ignored and then any genes, separated by
