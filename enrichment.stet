@@ -6,18 +6,25 @@ pub data Category { name: Text, genes: List<Text> }
 
 // What a study found.
 pub data Study {
-  // One for each tested category, smallest p-value first. Ties stay in the order given.
+  // One for each tested category that isn't left out, smallest p-value first. Ties stay in the
+  // order given.
   rows: List<StudyRow>,
   // The list's genes that aren't in the universe, each once, in the order given.
   dropped: List<Text>,
   // The categories that are empty or outside the limits, in the order given.
   untested: List<Untested>,
+  // The tested categories that share too few genes with the list to have a row, in the order given.
+  left_out: List<LeftOut> = [],
 }
 
 // `size` counts only the category's genes that are in the universe, each once.
 pub data Untested { name: Text, size: Size }
 
-// One tested category. `rank`, `adjusted` and `passes` are as in a plain ranking.
+// `overlap` counts the genes of the universe that it shares with the list, each once.
+pub data LeftOut { name: Text, overlap: Size }
+
+// One tested category. `rank`, `adjusted` and `passes` are as in a plain ranking of all the tested
+// categories, including any that are left out.
 pub data StudyRow {
   // Its position among all the categories that were given, from 0.
   index: Size,
@@ -55,7 +62,8 @@ pub StudyError is Shown {
 // Tests `list` against each category, ranks the tests and applies the false discovery cutoff.
 // `universe` is the genes that were measured, and any other is dropped before anything is counted.
 // Names match exactly, and a repeated gene counts once. A category is tested if it then isn't empty
-// and its size is from `smallest` to `largest`, whatever it shares with the list.
+// and its size is from `smallest` to `largest`, whatever it shares with the list. If it shares
+// fewer than `smallest_overlap` genes it has no row, but it still counts as a test.
 pub fn study(
   universe: [Str],
   list: [Str],
@@ -64,6 +72,7 @@ pub fn study(
   alternative: Alternative = :two_sided,
   smallest: Size = 0,
   largest: Size? = none,
+  smallest_overlap: Size = 0,
 ) -> Study fails StudyError {
   spec has_repeat = not categories.all_distinct(category => category.name)
   spec has_crossed_limits = largest is some(most) and smallest > most
@@ -103,7 +112,7 @@ pub fn study(
   proof gene_list.sizes_are_counts(universe, list)
   if gene_list.size() == 0 { fail :no_gene_in_universe }
 
-  var tested = List<Counted>(), untested = List<Untested>()
+  var tested = List<Counted>(), untested = List<Untested>(), left_out = List<LeftOut>()
   for index, category in categories {
     invariant tested.size
       == categories[..index].count(each => each.is_tested(universe, smallest, largest))
@@ -124,12 +133,19 @@ pub fn study(
     if is_testable(overlap.category_size, smallest, largest) {
       table = table_of(overlap, gene_list)
       tested.push(Counted { index, name: category.name, table, shared: overlap.shared })
+      if table.a < smallest_overlap {
+        left_out.push(LeftOut { name: category.name, overlap: table.a })
+      }
     } else {
       untested.push(Untested { name: category.name, size: overlap.category_size })
     }
   }
 
-  Study { rows: ranked_rows(tested, alternative, cutoff), dropped: gene_list.dropped, untested }
+  // Rows go only after the correction. Choosing the tests by their overlap would keep those that
+  // tend to have small p-values, and then correct them for too few tests.
+  var rows = ranked_rows(tested, alternative, cutoff)
+  rows.retain(row => row.table.a >= smallest_overlap)
+  Study { rows, dropped: gene_list.dropped, untested, left_out }
 }
 
 // A category that's to be tested.

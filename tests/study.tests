@@ -118,6 +118,110 @@ test "some gene of the list has to be in the universe" {
   expect fisher.study([], ["g1"], [], Probability.one()) fails :no_gene_in_universe
 }
 
+fn left_out(study: Study) -> List<Text> { study.left_out.map(each => "{each.name} {each.overlap}") }
+
+fn up_and_down(smallest_overlap: Size, alternative: Alternative = :two_sided) -> Study {
+  categories = [category("up", span(1, 6)), category("down", span(11, 16))]
+  cutoff = Probability.parse("0.05")
+  fisher.study(
+    span(1, 20),
+    span(1, 10),
+    categories,
+    cutoff,
+    alternative,
+    smallest_overlap: smallest_overlap,
+  )
+}
+
+test "nothing is left out by default, or with a smallest overlap of 0" {
+  categories = [category("up", span(1, 6)), category("down", span(11, 16))]
+  by_default = fisher.study(span(1, 20), span(1, 10), categories, Probability.parse("0.05"))
+  study = if each(true, false) { by_default } else { up_and_down(0) }
+  expect study.rows.map(numbers) == [
+    "1 up 6 4 / 0 10 7/646 7/646 true 2/1 enriched",
+    "1 down 0 10 / 6 4 7/646 7/646 true 0/1 depleted",
+  ]
+  expect study.left_out.is_empty() and study.untested.is_empty()
+}
+
+test "a category that shares too few genes is left out, and one with just enough stays" {
+  study = up_and_down(each(1, 6))
+  expect study.rows.map(numbers) == ["1 up 6 4 / 0 10 7/646 7/646 true 2/1 enriched"]
+  expect left_out(study) == ["down 0"] and study.untested.is_empty()
+}
+
+test "a smallest overlap may leave no rows" {
+  study = up_and_down(each(7, 1_000, 1 << 56), each(Alternative.all))
+  expect study.rows.is_empty() and left_out(study) == ["up 6", "down 0"]
+}
+
+fn few_shared(
+  smallest_overlap: Size,
+  smallest: Size = 0,
+  largest: Size? = none,
+  list: Str = "g1 g2 g3 g4 g5 g6 g7 g8 g9 g10 g1 x9",
+) -> Study {
+  categories = [
+    category("one", names("g1 g1 g11 x9")),
+    category("two", names("g2 g1 g11 g12")),
+    category("none", names("g11")),
+    category("three", names("g1 g2 g3 g11 g12 g13")),
+    category("alien", names("x9")),
+  ]
+  (universe, cutoff) = (span(1, 20), Probability.parse("0.05"))
+  fisher.study(
+    universe,
+    names(list),
+    categories,
+    cutoff,
+    :two_sided,
+    smallest,
+    largest,
+    smallest_overlap,
+  )
+}
+
+test "the smallest overlap counts each measured gene once" {
+  study = few_shared(2)
+  expect study.rows.map(numbers)
+    == ["1 two 2 8 / 2 8 1/1 1/1 false 1/1 neither", "1 three 3 7 / 3 7 1/1 1/1 false 1/1 neither"]
+  expect study.rows.map(row => row.shared.join(" ")) == ["g1 g2", "g1 g2 g3"]
+  expect left_out(study) == ["one 1", "none 0"]
+  expect untested(study) == ["alien 0"] and study.dropped == ["x9"]
+}
+
+test "a category outside the size limits is only untested, whatever it shares" {
+  study = few_shared(2, smallest: 2, largest: 4)
+  expect study.rows.map(row => row.name) == ["two"] and left_out(study) == ["one 1"]
+  expect untested(study) == ["none 1", "three 6", "alien 0"]
+}
+
+test "the smallest overlap may be over the largest size" {
+  study = few_shared(5, largest: 4)
+  expect study.rows.is_empty() and left_out(study) == ["one 1", "two 2", "none 0"]
+  expect untested(study) == ["three 6", "alien 0"]
+}
+
+test "a smallest overlap doesn't excuse a list with no gene in the universe" {
+  expect few_shared(2, list: "x9") fails :no_gene_in_universe
+}
+
+test "a category that's left out still counts in the correction" {
+  // Corrected as the only test, "up" would pass with 7/646.
+  categories = [category("up", span(1, 6))] + List.filled_by(4, i => category("c{i}", ["g11"]))
+  cutoff = Probability.parse("0.05")
+  study = fisher.study(span(1, 20), span(1, 10), categories, cutoff, smallest_overlap: 1)
+  expect study.rows.map(numbers) == ["1 up 6 4 / 0 10 7/646 35/646 false 2/1 enriched"]
+}
+
+test "a row keeps its rank and its adjusted p-value when a better one is left out" {
+  categories = [category("up", span(1, 5)), category("down", span(11, 18))]
+  cutoff = Probability.parse("0.05")
+  study = fisher.study(span(1, 20), span(1, 10), categories, cutoff, smallest_overlap: 1)
+  expect study.rows.map(numbers) == ["2 up 5 5 / 0 10 21/646 21/646 true 2/1 enriched"]
+  expect left_out(study) == ["down 0"]
+}
+
 // With so few genes, there are often repeats, overlaps, ties and genes that weren't measured.
 type Gene = Int where 0 <= it <= 11
 type Limit = Int where 0 <= it <= 6
@@ -151,21 +255,21 @@ test "a study agrees with one that puts each gene in its cell by hand" (
   study = fisher.study(universe, list, categories, cutoff, alternative, smallest, largest)
   expect study.dropped == once_each(list).filter(gene => not universe.has(gene))
 
-  var indexes = List<Size>(), tables = List<Table>(), left_out = List<Text>()
+  var indexes = List<Size>(), tables = List<Table>(), not_tested = List<Text>()
   for index, each in categories {
     cells = once_each(universe).map(gene => (list.has(gene), each.genes.has(gene)))
     [a, b, c, d] = [(true, true), (true, false), (false, true), (false, false)].map(
       cell => cells.count(other => other == cell)
     ) else panic("there are four cells")
     if a + c == 0 or a + c < smallest or largest is some(most) and a + c > most {
-      left_out.push("{each.name} {a + c}")
+      not_tested.push("{each.name} {a + c}")
     } else {
       indexes.push(index)
       tables.push(Table { a, b, c, d })
     }
   }
 
-  expect untested(study) == left_out and study.rows.size == tables.size
+  expect untested(study) == not_tested and study.rows.size == tables.size
   for at, test in fisher.rank(tables.map(table => table.p_value(alternative)), cutoff) {
     (row, index) = (study.rows[at], indexes[test.index])
     expect (row.index, row.name, row.table) == (index, "c{index}", tables[test.index])
