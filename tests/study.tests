@@ -248,14 +248,17 @@ test "a study agrees with one that puts each gene in its cell by hand" (
   alternative: Alternative,
   smallest: Limit,
   width: Limit?,
+  smallest_overlap: Limit,
 ) {
   (universe, list, categories) = (with_g0(measured), with_g0(listed), numbered(sets))
   largest = width.map(more => Size(smallest + more))
   cutoff = Probability.parse("0.6")
-  study = fisher.study(universe, list, categories, cutoff, alternative, smallest, largest)
+  least = each(0, smallest_overlap)
+  study = fisher.study(universe, list, categories, cutoff, alternative, smallest, largest, least)
   expect study.dropped == once_each(list).filter(gene => not universe.has(gene))
 
   var indexes = List<Size>(), tables = List<Table>(), not_tested = List<Text>()
+  var too_few = List<Text>()
   for index, each in categories {
     cells = once_each(universe).map(gene => (list.has(gene), each.genes.has(gene)))
     [a, b, c, d] = [(true, true), (true, false), (false, true), (false, false)].map(
@@ -266,11 +269,14 @@ test "a study agrees with one that puts each gene in its cell by hand" (
     } else {
       indexes.push(index)
       tables.push(Table { a, b, c, d })
+      if a < least { too_few.push("{each.name} {a}") }
     }
   }
 
-  expect untested(study) == not_tested and study.rows.size == tables.size
-  for at, test in fisher.rank(tables.map(table => table.p_value(alternative)), cutoff) {
+  expect untested(study) == not_tested and left_out(study) == too_few
+  expect study.rows.size == tables.size - too_few.size
+  ranked = fisher.rank(tables.map(table => table.p_value(alternative)), cutoff)
+  for at, test in ranked.filter(test => tables[test.index].a >= least) {
     (row, index) = (study.rows[at], indexes[test.index])
     expect (row.index, row.name, row.table) == (index, "c{index}", tables[test.index])
     expect row.shared
@@ -286,6 +292,25 @@ test "a study agrees with one that puts each gene in its cell by hand" (
   }
 }
 
+test "every category is in the result once, and leaving some out changes no other row" (
+  measured: List<Gene>,
+  listed: List<Gene>,
+  sets: List<List<Gene>>,
+  alternative: Alternative,
+  least: Limit,
+) {
+  (universe, list, categories) = (with_g0(measured), with_g0(listed), numbered(sets))
+  cutoff = Probability.parse("0.6")
+  whole = fisher.study(universe, list, categories, cutoff, alternative, 0, 5)
+  study = fisher.study(universe, list, categories, cutoff, alternative, 0, 5, least)
+  expect study.rows.map(numbers) == whole.rows.filter(row => row.shared.size >= least).map(numbers)
+
+  found = study.rows.map(row => row.name)
+    + study.left_out.map(each => each.name)
+    + study.untested.map(each => each.name)
+  expect found.sorted() == categories.map(each => each.name).sorted()
+}
+
 // The same genes in another order, with some of them repeated.
 fn jumbled(genes: [Text], seed: u64) -> List<Text> {
   var rng = random.new(seed), more = copy genes
@@ -299,11 +324,15 @@ test "repeating or reordering genes changes no number" (
   listed: List<Gene>,
   sets: List<List<Gene>>,
   seed: u64,
+  smallest_overlap: Limit,
 ) {
   (universe, list, categories) = (with_g0(measured), with_g0(listed), numbered(sets))
   others = categories.map(each => category(each.name, jumbled(each.genes, seed)))
   cutoff = Probability.parse("0.6")
-  first = fisher.study(universe, list, categories, cutoff, largest: 5)
-  second = fisher.study(jumbled(universe, seed), jumbled(list, seed), others, cutoff, largest: 5)
+  (same_universe, same_list) = (jumbled(universe, seed), jumbled(list, seed))
+  least = each(0, smallest_overlap)
+  first = fisher.study(universe, list, categories, cutoff, :two_sided, 0, 5, least)
+  second = fisher.study(same_universe, same_list, others, cutoff, :two_sided, 0, 5, least)
   expect first.rows.map(numbers) == second.rows.map(numbers) and first.untested == second.untested
+  expect first.left_out == second.left_out
 }
