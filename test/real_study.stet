@@ -27,7 +27,7 @@ fn gene_list(size: Size) -> List<Text> {
   List.filled_by(size, i => "g{if i % 2 == 0 { i * i * 13 % 3_001 } else { i * 4_799 % 21_000 }}")
 }
 
-// `digest` covers every row's numbers and genes, the dropped genes and the untested categories.
+// `digest` covers every row's numbers and genes, the dropped genes and the categories with no row.
 fn check_study<E>(run: fn() -> Study fails E, counts: Str, digest: Str) {
   start = Clock.monotonic()
   study = run()
@@ -46,6 +46,7 @@ fn check_study<E>(run: fn() -> Study fails E, counts: Str, digest: Str) {
 
   hash.add(study.dropped.join(" "))
   for untested in study.untested { hash.add("\n{untested.name} {untested.size}") }
+  for left_out in study.left_out { hash.add("\n{left_out.name} shares {left_out.overlap}") }
   check("{study.rows.count(row => row.passes)} of {study.rows.size} pass", counts)
   check(codec.hex(hash.digest()), digest)
   Console.print("{counts}, in {took}")
@@ -71,5 +72,13 @@ fn main() {
     () => fisher.study(universe, long_list, fisher.parse_gmt(text), cutoff, :greater, 10, 500),
     "3119 of 11872 pass",
     "62142a6d79ad4f34a665e230a29d5b0d88113ba800d492714380a2b37e5ef9cc",
+  )
+
+  // With a short list, 14,588 categories are left out, and the rest are corrected for them too.
+  short_list = gene_list(100)
+  check_study(
+    () => fisher.study(universe, short_list, fisher.parse_gmt(text), cutoff, smallest_overlap: 3),
+    "3 of 341 pass",
+    "8850af7350298ab7eed731a5d1597669b329276db16d4047b72e2160e78adcee",
   )
 }
