@@ -78,20 +78,42 @@ pub fn study(
   spec has_crossed_limits = largest is some(most) and smallest > most
 
   claim fails == (has_repeat or has_crossed_limits or not any gene in list { universe.has(gene) })
+
+  // The rows are what's left of a ranking of every tested category.
   claim if succeeds {
+    any whole: List<StudyRow> {
+      ranks_every_test(whole, universe, list, categories, cutoff, alternative, smallest, largest)
+        and identical(result.rows, sharing_at_least(whole, smallest_overlap))
+    }
+  }
+
+  claim if succeeds and smallest_overlap == 0 {
     has_row_for_each(result.rows, categories, universe, smallest, largest)
+      and are_ranked(result.rows, cutoff)
+      and result.left_out.is_empty()
+  }
+
+  claim if succeeds {
+    are_exact(result.rows, categories, universe, list, alternative)
   }
 
   claim if succeeds {
     every row in result.rows {
-      row.index < categories.size
-        and row.is_for(categories[row.index], universe, list)
-        and row.table.has_p_value(alternative, row.p_value)
-        and row.has_effect_of_table()
+      shared_count(universe, list, categories[row.index].genes) >= smallest_overlap
     }
   }
 
-  claim if succeeds { are_ranked(result.rows, cutoff) }
+  claim if succeeds {
+    lists_overlaps(
+      result.left_out,
+      categories.filter(
+        category => category.is_left_out(universe, list, smallest, largest, smallest_overlap)
+      ),
+      universe,
+      list,
+    )
+  }
+
   claim if succeeds {
     lists_sizes(
       result.untested,
@@ -144,7 +166,11 @@ pub fn study(
   // Rows go only after the correction. Choosing the tests by their overlap would keep those that
   // tend to have small p-values, and then correct them for too few tests.
   var rows = ranked_rows(tested, alternative, cutoff)
+  spec whole = rows
+  prove has_row_for_each(whole, categories, universe, smallest, largest)
+  prove are_exact(whole, categories, universe, list, alternative)
   rows.retain(row => row.table.a >= smallest_overlap)
+  prove identical(rows, sharing_at_least(whole, smallest_overlap))
   Study { rows, dropped: gene_list.dropped, untested, left_out }
 }
 

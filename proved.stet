@@ -1,5 +1,5 @@
 // Laws that the package keeps. This file is only here for its proofs.
-import ./fisher { Alternative, Category, Probability, Table }
+import ./fisher { Alternative, Category, Probability, StudyRow, Table }
 import ./genes { are_same_names }
 import ./probability
 import ./ranking { meets_threshold }
@@ -111,7 +111,8 @@ pub proof fn adjusting_flatters_no_test(
   }
 }
 
-// Whatever the list is, the same categories are tested, so none can be chosen for its overlap.
+// Whatever the list is, the same categories are tested, so none can be chosen for its overlap. This
+// has no smallest overlap, so that each has a row. The next law says that one changes no number.
 pub proof fn the_list_picks_no_tests(
   universe: [Str],
   list: [Str],
@@ -135,6 +136,81 @@ pub proof fn the_list_picks_no_tests(
   }
 }
 
+// A smallest overlap is like stripping rows out by hand. Those that stay have the numbers that they
+// have without it, so it can't make a finding look more significant.
+pub proof fn leaving_out_changes_no_row(
+  universe: [Str],
+  list: [Str],
+  categories: [Category],
+  cutoff: Probability,
+  alternative: Alternative,
+  smallest: Size,
+  largest: Size?,
+  smallest_overlap: Size,
+) {
+  claim if fisher.study(
+    universe, list, categories, cutoff, alternative, smallest, largest, smallest_overlap,
+  ) returns a {
+    if fisher.study(universe, list, categories, cutoff, alternative, smallest, largest) returns b {
+      a.untested == b.untested
+        and fisher.have_same_numbers(a.rows, fisher.sharing_at_least(b.rows, smallest_overlap))
+    }
+  }
+
+  if fisher.study(
+    universe, list, categories, cutoff, alternative, smallest, largest, smallest_overlap,
+  ) returns a {
+    if fisher.study(universe, list, categories, cutoff, alternative, smallest, largest) returns b {
+      prove every whole: List<StudyRow> {
+        if fisher.ranks_every_test(
+          whole, universe, list, categories, cutoff, alternative, smallest, largest,
+        ) and identical(a.rows, fisher.sharing_at_least(whole, smallest_overlap)) {
+          fisher.have_same_numbers(a.rows, fisher.sharing_at_least(b.rows, smallest_overlap))
+        }
+      } by {
+        prove fisher.has_tables_of(whole, b.rows)
+        prove fisher.has_tables_of(b.rows, whole)
+        fisher.rows_go_by_tables(whole, b.rows, alternative, cutoff)
+        fisher.same_rows_stay(whole, b.rows, smallest_overlap)
+      }
+    }
+  }
+}
+
+// Every category is in the result exactly once, and nothing else is.
+pub proof fn no_category_vanishes(
+  universe: [Str],
+  list: [Str],
+  categories: [Category],
+  cutoff: Probability,
+  alternative: Alternative,
+  smallest: Size,
+  largest: Size?,
+  smallest_overlap: Size,
+) {
+  claim if fisher.study(
+    universe, list, categories, cutoff, alternative, smallest, largest, smallest_overlap,
+  ) returns study {
+    fisher.has_each_once(study, categories)
+  }
+
+  if fisher.study(
+    universe, list, categories, cutoff, alternative, smallest, largest, smallest_overlap,
+  ) returns study {
+    prove every whole: List<StudyRow> {
+      if fisher.ranks_every_test(
+        whole, universe, list, categories, cutoff, alternative, smallest, largest,
+      ) and identical(study.rows, fisher.sharing_at_least(whole, smallest_overlap)) {
+        fisher.has_each_once(study, categories)
+      }
+    } by {
+      fisher.parts_name_each_once(
+        study, whole, universe, list, categories, alternative, smallest, largest, smallest_overlap,
+      )
+    }
+  }
+}
+
 // Repeating or reordering genes, in the universe, the list or any category, changes no number in
 // any row.
 pub proof fn repeats_and_order_change_nothing(
@@ -148,6 +224,7 @@ pub proof fn repeats_and_order_change_nothing(
   alternative: Alternative,
   smallest: Size,
   largest: Size?,
+  smallest_overlap: Size,
 ) {
   require are_same_names(universe, same_universe), are_same_names(list, same_list)
   require categories.size == same_categories.size,
@@ -156,43 +233,55 @@ pub proof fn repeats_and_order_change_nothing(
     }
 
   claim if fisher.study(
-    universe, list, categories, cutoff, alternative, smallest, largest,
+    universe, list, categories, cutoff, alternative, smallest, largest, smallest_overlap,
   ) returns a {
     if fisher.study(
       same_universe, same_list, same_categories, cutoff, alternative, smallest, largest,
+      smallest_overlap,
     ) returns b {
-      a.rows.size == b.rows.size
-        and every i in 0..a.rows.size { a.rows[i].has_numbers_of(b.rows[i]) }
+      fisher.have_same_numbers(a.rows, b.rows)
     }
   }
 
-  if fisher.study(universe, list, categories, cutoff, alternative, smallest, largest) returns a {
-    if fisher.study(
-      same_universe, same_list, same_categories, cutoff, alternative, smallest, largest,
-    ) returns b {
-      prove every i in 0..categories.size {
-        genes.count_alike(
-          universe,
-          list,
-          categories[i].genes,
-          same_universe,
-          same_list,
-          same_categories[i].genes,
-        )
-      } by {
-        genes.counts_go_by_names(
-          universe,
-          list,
-          categories[i].genes,
-          same_universe,
-          same_list,
-          same_categories[i].genes,
+  prove every i in 0..categories.size {
+    genes.count_alike(
+      universe,
+      list,
+      categories[i].genes,
+      same_universe,
+      same_list,
+      same_categories[i].genes,
+    )
+  } by {
+    genes.counts_go_by_names(
+      universe,
+      list,
+      categories[i].genes,
+      same_universe,
+      same_list,
+      same_categories[i].genes,
+    )
+  }
+
+  prove every whole: List<StudyRow> {
+    every same_whole: List<StudyRow> {
+      if fisher.ranks_every_test(
+        whole, universe, list, categories, cutoff, alternative, smallest, largest,
+      )
+          and fisher.ranks_every_test(
+            same_whole, same_universe, same_list, same_categories, cutoff, alternative, smallest,
+            largest,
+          ) {
+        fisher.have_same_numbers(
+          fisher.sharing_at_least(whole, smallest_overlap),
+          fisher.sharing_at_least(same_whole, smallest_overlap),
         )
       }
-
-      prove fisher.has_tables_of(a.rows, b.rows)
-      prove fisher.has_tables_of(b.rows, a.rows)
-      fisher.rows_go_by_tables(a.rows, b.rows, alternative, cutoff)
     }
+  } by {
+    prove fisher.has_tables_of(whole, same_whole)
+    prove fisher.has_tables_of(same_whole, whole)
+    fisher.rows_go_by_tables(whole, same_whole, alternative, cutoff)
+    fisher.same_rows_stay(whole, same_whole, smallest_overlap)
   }
 }

@@ -7,6 +7,24 @@ pub spec fn Category.is_tested(self, universe: [Str], smallest: Int, largest: Si
   size != 0 and size >= smallest and not (largest is some(most) and size > most)
 }
 
+// Whether a category is tested, but shares too few genes with the list to have a row.
+pub spec fn Category.is_left_out(
+  self,
+  universe: [Str],
+  list: [Str],
+  smallest: Int,
+  largest: Size?,
+  smallest_overlap: Int,
+) -> Bool {
+  @is_tested(universe, smallest, largest)
+    and shared_count(universe, list, @genes) < smallest_overlap
+}
+
+// The rows that a smallest overlap leaves, in the same order.
+pub spec fn sharing_at_least(rows: [StudyRow], smallest_overlap: Int) -> [StudyRow] {
+  rows.filter(row => row.table.a >= smallest_overlap)
+}
+
 // Whether there's one row for each tested category, and none for any other.
 pub spec fn has_row_for_each(
   rows: [StudyRow],
@@ -30,6 +48,19 @@ pub spec fn lists_sizes(untested: [Untested], categories: [Category], universe: 
   untested.size == categories.size and every i in 0..untested.size {
     untested[i].name == categories[i].name
       and untested[i].size == measured_count(universe, categories[i].genes)
+  }
+}
+
+// Whether `left_out` has these categories' names and numbers of shared genes, in order.
+pub spec fn lists_overlaps(
+  left_out: [LeftOut],
+  categories: [Category],
+  universe: [Str],
+  list: [Str],
+) -> Bool {
+  left_out.size == categories.size and every i in 0..left_out.size {
+    left_out[i].name == categories[i].name
+      and left_out[i].overlap == shared_count(universe, list, categories[i].genes)
   }
 }
 
@@ -68,6 +99,23 @@ pub spec fn StudyRow.has_effect_of_table(self) -> Bool {
   }
 }
 
+// Whether each row has its own category's name, table and shared genes, and that table's p-value
+// and effect.
+pub spec fn are_exact(
+  rows: [StudyRow],
+  categories: [Category],
+  universe: [Str],
+  list: [Str],
+  alternative: Alternative,
+) -> Bool {
+  every row in rows {
+    row.index < categories.size
+      and row.is_for(categories[row.index], universe, list)
+      and row.table.has_p_value(alternative, row.p_value)
+      and row.has_effect_of_table()
+  }
+}
+
 // Whether the rows are ordered, ranked, adjusted and passed as a plain ranking of just them is.
 pub spec fn are_ranked(rows: [StudyRow], cutoff: Probability) -> Bool {
   tests = as_tests(rows)
@@ -75,6 +123,22 @@ pub spec fn are_ranked(rows: [StudyRow], cutoff: Probability) -> Bool {
     and ranking.has_exact_ranks(tests)
     and ranking.keeps_ties_in_order(tests)
     and ranking.is_adjusted(tests, cutoff)
+}
+
+// Whether these are a study's rows before any is left out.
+pub spec fn ranks_every_test(
+  rows: [StudyRow],
+  universe: [Str],
+  list: [Str],
+  categories: [Category],
+  cutoff: Probability,
+  alternative: Alternative,
+  smallest: Int,
+  largest: Size?,
+) -> Bool {
+  has_row_for_each(rows, categories, universe, smallest, largest)
+    and are_exact(rows, categories, universe, list, alternative)
+    and are_ranked(rows, cutoff)
 }
 
 pub spec fn as_tests(rows: [StudyRow]) -> [Ranked] { rows.map(row => row.as_test()) }
@@ -89,4 +153,24 @@ pub spec fn StudyRow.has_numbers_of(self, other: StudyRow) -> Bool {
     and @table == other.table
     and @fold.is_fraction(other.fold.numerator.value(), other.fold.denominator.value())
     and @direction == other.direction
+}
+
+pub spec fn have_same_numbers(a: [StudyRow], b: [StudyRow]) -> Bool {
+  a.size == b.size and every i in 0..a.size { a[i].has_numbers_of(b[i]) }
+}
+
+// How often the result names a category, as a row, as left out or as untested.
+pub spec fn Study.times_named(self, name: Text) -> Int {
+  @rows.count(row => row.name == name)
+    + @left_out.count(each => each.name == name)
+    + @untested.count(each => each.name == name)
+}
+
+// Whether the result names each of the categories once, and nothing else.
+pub spec fn has_each_once(study: Study, categories: [Category]) -> Bool {
+  every name: Text { study.times_named(name) == Int(has_name(categories, name)) }
+}
+
+spec fn has_name(categories: [Category], name: Text) -> Bool {
+  any category in categories { category.name == name }
 }

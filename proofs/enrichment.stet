@@ -104,6 +104,20 @@ internal proof fn rows_go_by_tables(
   prove every i in 0..a.size { a[i].has_numbers_of(b[i]) } by { effect_goes_by_table(a[i], b[i]) }
 }
 
+internal proof fn same_rows_stay(a: [StudyRow], b: [StudyRow], smallest_overlap: Int) {
+  require have_same_numbers(a, b)
+  decreases a.size
+
+  claim have_same_numbers(
+    sharing_at_least(a, smallest_overlap),
+    sharing_at_least(b, smallest_overlap),
+  )
+
+  if a.size > 0 {
+    same_rows_stay(a[..a.size - 1], b[..b.size - 1], smallest_overlap)
+  }
+}
+
 proof fn tests_go_by_tables(
   a: [StudyRow],
   b: [StudyRow],
@@ -151,4 +165,59 @@ proof fn effect_goes_by_table(a: StudyRow, b: StudyRow) {
     b.fold.numerator.value() * a.fold.denominator.value(),
     (a.table.a + a.table.b) * (a.table.a + a.table.c),
   )
+}
+
+// The rows, the left-out categories and the untested ones divide the categories among them.
+internal proof fn parts_name_each_once(
+  study: Study,
+  whole: [StudyRow],
+  universe: [Str],
+  list: [Str],
+  categories: [Category],
+  alternative: Alternative,
+  smallest: Int,
+  largest: Size?,
+  smallest_overlap: Int,
+) {
+  spec kept = categories.filter(
+    category => category.is_tested(universe, smallest, largest)
+      and shared_count(universe, list, category.genes) >= smallest_overlap
+  )
+  spec left_out = categories.filter(
+    category => category.is_left_out(universe, list, smallest, largest, smallest_overlap)
+  )
+  spec untested = categories.filter(category => not category.is_tested(universe, smallest, largest))
+
+  require categories.all_distinct(category => category.name)
+  require has_row_for_each(whole, categories, universe, smallest, largest)
+  require are_exact(whole, categories, universe, list, alternative)
+  require identical(study.rows, sharing_at_least(whole, smallest_overlap))
+  require lists_overlaps(study.left_out, left_out, universe, list)
+  require lists_sizes(study.untested, untested, universe)
+
+  claim has_each_once(study, categories)
+
+  prove whole.all_distinct(row => row.name)
+  prove every name: Text { study.times_named(name) == Int(has_name(categories, name)) } by {
+    prove study.rows.count(row => row.name == name) == Int(has_name(kept, name)) by {
+      counts_once(study.rows, row => row.name, name)
+    }
+
+    prove study.left_out.count(each => each.name == name) == Int(has_name(left_out, name)) by {
+      counts_once(study.left_out, each => each.name, name)
+    }
+
+    prove study.untested.count(each => each.name == name) == Int(has_name(untested, name)) by {
+      counts_once(study.untested, each => each.name, name)
+    }
+  }
+}
+
+proof fn counts_once<T: Exact>(xs: [T], name_of: fn(T) -> Text, name: Text) {
+  require xs.all_distinct(x => name_of(x))
+  decreases xs.size
+
+  claim xs.count(x => name_of(x) == name) == Int(any x in xs { name_of(x) == name })
+
+  if xs.size > 0 { counts_once(xs[..xs.size - 1], name_of, name) }
 }
