@@ -64,7 +64,7 @@ demo/main.stet is a longer example of ranking tables. To try it: `stet build dem
 | `t.p_value(:greater)`, `t.p_value(:less)` | The one-sided p-values, for enrichment and depletion. |
 | `fisher.p_values(tables, alternative)` | The same for many tables, on all the cores. |
 | `fisher.rank(tests, cutoff)` | Sorts p-values, smallest first, and applies Benjamini and Hochberg's procedure. Give it every test that you ran. Each row has `index`, `rank`, `p_value`, `adjusted` and `passes`. |
-| `fisher.study(universe, list, categories, cutoff)` | A whole study, as described below. It may also take `alternative`, `smallest` and `largest`. |
+| `fisher.study(universe, list, categories, cutoff)` | A whole study, as described below. It may also take `alternative`, `smallest`, `largest` and `smallest_overlap`. |
 | `Category { name, genes }`, `fisher.parse_gmt(text)` | One category, or all those in gene set text. A line with no tab or an empty name fails with a `GmtError`, which has its `line`. |
 | `p.fraction()` | Lowest terms, as in `17/35`. `p.numerator` and `p.denominator` aren't reduced. |
 | `p.decimal(places)`, `p.scientific(significant)` | `0.4857` or `4.857e-1`, rounded once, with ties to even. |
@@ -81,11 +81,22 @@ the list and the categories before anything is counted. A category is tested if 
 and its size is from `smallest` to `largest`, even if it shares no gene with the list. By default
 there are no limits, and the test is two-sided.
 
+To do without the rows that rest on a gene or two, give a smallest overlap, as in
+`fisher.study(universe, list, categories, cutoff, smallest_overlap: 3)`. A tested category that
+shares fewer genes than that with the list has no row, and is listed in `left_out`. The default is
+0, which leaves nothing out, and a setting that leaves no rows is no failure.
+- A category that's left out still counts as a test, since choosing the tests by their overlap would
+  make the adjusted p-values too small. So the rows that stay are just as they are without the
+  setting, and their ranks may have gaps.
+- It applies to every alternative, and to depleted categories too. So it can leave out a category
+  that would pass because it shares so little.
+
 | Field | What it holds |
 |-|-|
-| `rows` | A row for each tested category, ranked as `fisher.rank` does. |
+| `rows` | A row for each tested category that isn't left out, ranked among all the tested ones as `fisher.rank` does. |
 | `dropped` | The list's genes that aren't in the universe, each once, in the order given. |
-| `untested` | The other categories' `name` and `size`, in the order given. |
+| `untested` | The `name` and `size` of each category that's empty or outside the size limits, in the order given. |
+| `left_out` | The `name` and `overlap` of each tested category that shares too few genes, in the order given. |
 | `row.name`, `row.index` | The category's name, and its position among those given, from 0. |
 | `row.table`, `row.shared` | Its table, and the genes that it shares with the list, in the list's order. |
 | `row.p_value`, `row.rank`, `row.adjusted`, `row.passes` | As in a plain ranking. |
@@ -152,12 +163,16 @@ shortcuts. The proof reaches from there down to the long-integer arithmetic.
 These rely on a ranking's order too.
 - A study is refused exactly when two categories have the same name, the smallest size is over the
   largest, or no gene of the list is in the universe.
-- There's one row for each category that isn't empty and is within the limits, and no other row. The
-  rest are listed with their sizes, in order. Which are tested never depends on the list.
+- A category is tested exactly when it isn't empty and is within the size limits. The rest are listed
+  with their sizes, in order. Which are tested never depends on the list.
+- A tested category has a row exactly when it shares at least the smallest overlap. The others are
+  listed as left out, with their overlaps, in order. Without the setting there are none.
+- Every category that was given is in the result exactly once, and no other is.
 - A row's table counts each gene of the universe once, by whether it's in the list and the category,
   and its p-value is that table's. Its fold and direction are exact.
 - The rows are ranked, adjusted and passed as a plain ranking of all the tested categories is, with
-  ties in the order given.
+  ties in the order given. That includes any that are left out, so a smallest overlap changes no
+  number in the rows that stay, nor their order.
 - The shared genes and the dropped ones are the right ones, each once. Their order is only tested.
 - Repeating or reordering genes, in the universe, the list or any category, never changes a number
   in any row.
@@ -190,7 +205,7 @@ Only a bug could break one of these, and the call would then panic.
 - Which error `parse` or `study` gives for what it refuses, and the wording of the messages.
 - What `parse_gmt` reads and refuses.
 - The order of a study's shared and dropped genes, and how long a study takes. Generated studies are
-  compared with counting by hand, and test/real_study.stet compares two of the usual size with
+  compared with counting by hand, and test/real_study.stet compares three of the usual size with
   answers from Python.
 - That the definition itself is Fisher's test. The p-values are compared with a plain version on
   every table with counts under 8, on generated ones and on ties and near ties. test/real_size.stet
