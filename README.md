@@ -129,15 +129,17 @@ margins are all in the billions will run out of memory, which ends your program.
 for you. `fraction` can take longer than the test did: 3 s at margins of 1,000,000.
 
 ## What's proved
-These hold for every call that returns. They rely on the claims of Stet's own `big` and `std`.
+These hold for every call that returns, and they rely on the claims of Stet's own `big` and `std`.
+What's said of rankings and of a study's rows also relies on a sort, whose order is checked on every
+call and isn't proved.
 
 **P-values.** definition.stet says what one is, from factorials and with none of the code's
 shortcuts. The proof reaches from there down to the long-integer arithmetic.
-- A p-value is exactly the share of all the arrangements that's behind the tables that count. For
-  the two-sided test, those are the tables with the same margins that are no likelier than the
-  observed one, so a tie is always included and a likelier table never is. The one-sided tests are
-  exact too.
-- It's never 0, and never more than 1.
+- A two-sided p-value is exactly the total probability of the tables that have the same margins and
+  are no likelier than the observed one. So a tie is always included, and a likelier table never is.
+- A one-sided p-value is exactly that of the tables whose `a` is at least the observed one for
+  `:greater`, or at most that for `:less`.
+- A p-value is never 0, and never more than 1.
 - Of two tables with the same margins, the less likely has the smaller two-sided p-value, and tied
   ones have the same.
 - Swapping rows, swapping columns or transposing never changes the two-sided result.
@@ -145,35 +147,38 @@ shortcuts. The proof reaches from there down to the long-integer arithmetic.
 - `of_overlap` accepts exactly the possible counts, for a universe of up to 2^56, and its table has
   the overlap and the margins that were given.
 
-**Ranking.** What's said of a ranking relies on its order, which is checked on every call.
+**Ranking.** Here `tests` is the number of tests, and `place` is a test's position in the ranking,
+from 1. Tied tests share a rank, but each has its own place.
 - `compare` orders two probabilities as their exact fractions do. It multiplies long integers only
   for a near tie, where they differ by at most 1 part in 2^62 of their distance from 0 or 1.
 - A ranking has every test once, with its own p-value.
 - A test's `rank` is one more than the number of exactly smaller p-values, so only equal ones share
   it.
 - A test passes exactly when it, or one ranked after it, has p <= place / tests * cutoff, in exact
-  fractions, where places count from 1.
+  fractions.
 - No test passes with a p-value over the cutoff, or while one with a smaller or equal p-value fails.
 - A test's adjusted p-value is exactly the least p * tests / place, over it and those ranked after
   it, and it passes exactly when that's at most the cutoff.
 - An adjusted p-value is never below the test's own p-value, or below the adjusted one of a test
   with a smaller or equal p-value.
 
-**Studies.** study_definition.stet says what a result is, in terms of the names that were given.
-These rely on a ranking's order too.
+**Studies.** study_definition.stet says what a result is, in terms of the names that `study` is
+given. Reading those names with `parse_gmt` is only tested.
 - A study is refused exactly when two categories have the same name, the smallest size is over the
   largest, or no gene of the list is in the universe.
-- A category is tested exactly when it isn't empty and is within the size limits. The rest are listed
-  with their sizes, in order. Which are tested never depends on the list.
+- A category is tested exactly when the number of its genes in the universe is over 0 and within the
+  size limits. The rest are listed with that number, in order. Which are tested never depends on the
+  list.
 - A tested category has a row exactly when it shares at least the smallest overlap. The others are
   listed as left out, with their overlaps, in order. Without the setting there are none.
 - Every category that was given is in the result exactly once, and no other is.
 - A row's table counts each gene of the universe once, by whether it's in the list and the category,
   and its p-value is that table's. Its fold and direction are exact.
-- The rows are ranked, adjusted and passed as a plain ranking of all the tested categories is, with
-  ties in the order given. That includes any that are left out, so a smallest overlap changes no
-  number in the rows that stay, nor their order.
-- The shared genes and the dropped ones are the right ones, each once. Their order is only tested.
+- A row's rank, its adjusted p-value and whether it passes come from a ranking of all the tested
+  categories, even those that are left out. Ties stay in the order given.
+- A smallest overlap changes no number in the rows that stay, nor their order.
+- `shared` has just the genes of the universe that are in both the list and the category, and
+  `dropped` has just the list's genes that aren't in the universe. Neither repeats a gene.
 - Repeating or reordering genes, in the universe, the list or any category, never changes a number
   in any row.
 
@@ -184,11 +189,14 @@ These rely on a ranking's order too.
   nearest, with ties to even, and with the right number of digits and the right exponent. So do a
   fold's.
 
-**Returning.** `p_value` always ends, its divisions leave no remainder, and the tables that it adds
-up never outnumber all of them. Nowhere in the package's own code can an index be out of range, a
-divisor be 0 or arithmetic overflow, apart from counters that go up by 1. No limit on time or
-memory is proved, so a call can still be too large for any memory, or panic at one of the checks
-below.
+**Crashes and endless loops.**
+- `p_value` can't loop forever. That's only tested for the other calls.
+- Nowhere in the package's own code can an index be out of range, a divisor be 0 or arithmetic
+  overflow, apart from counters that go up by 1.
+
+No limit on time or memory is proved, so a call can still run out of memory. It can also panic at one
+of the checks below. Keeping a count in its range is up to you: building a `Table` with a negative
+one panics, whereas `of_overlap` fails with an error that you can catch.
 
 ## What's checked on every call
 Only a bug could break one of these, and the call would then panic.
