@@ -35,10 +35,10 @@ pub data Overlap { category_size: Size, shared: List<Text> }
 
 // Whether this was made from those names.
 pub spec fn GeneList.is_of(self, universe: [Str], list: [Str]) -> Bool {
-  every gene: Text {
-    @universe.has(gene) == universe.has(gene)
-      and @listed.has(gene) == (universe.has(gene) and list.has(gene))
-  }
+  (every gene in universe { @universe.has(gene) })
+    and (every gene in @universe { universe.has(gene) })
+    and (every gene in list { not @universe.has(gene) or @listed.has(gene) })
+    and every gene in @listed { @universe.has(gene) and list.has(gene) }
 }
 
 pub spec fn GeneList.has_overlap(self, category: [Text], overlap: Overlap) -> Bool {
@@ -74,12 +74,12 @@ pub fn GeneList.overlap(self, category: [Text]) -> Overlap {
   claim @has_overlap(category, result)
 
   members = Set.of(category).intersection(@universe)
-  proof same_names_same_size(members.keys(), @universe.keys().filter(gene => category.has(gene)))
+  proof size_is_count(members.keys(), @universe.keys(), gene => category.has(gene))
   Overlap { category_size: members.size, shared: @listed.intersection(members).into_list() }
 }
 
 fn set_of(names: [Str]) -> Set<Text> {
-  claim every name: Text { result.has(name) == names.has(name) }
+  claim every name in names { result.has(name) }, every name in result { names.has(name) }
 
   var set = Set<Text>()
   for name in names { set.add(name) }

@@ -141,8 +141,7 @@ fn Probability.leading_to(self, places: Size) -> u64 {
 
   dropped = @places - places
   proof truncating_twice(@distance(), @denominator.value(), places, dropped)
-  proof big.power_of_two_is_shift(min(dropped, 64))
-  proof big.power_of_two_is_monotonic(min(dropped, 64), dropped)
+  proof shifting_divides(@leading, dropped)
   if dropped < 64 { @leading >> dropped } else { 0 }
 }
 
@@ -242,6 +241,13 @@ proof fn leading_fits(top: Int, bottom: Int, places: Int) {
   big.bit_size_lower_bound(bottom)
   big.exponents_add(2, top_bits, places)
   big.exponents_add(2, 64, bottom_bits - 1)
+}
+
+proof fn shifting_divides(word: u64, bits: Size) {
+  claim word / power(2, bits) == if bits < 64 { word >> bits } else { 0 }
+
+  big.power_of_two_is_shift(min(bits, 64))
+  big.power_of_two_is_monotonic(min(bits, 64), bits)
 }
 
 proof fn truncating_twice(top: Int, bottom: Int, places: Int, dropped: Int) {

@@ -168,9 +168,10 @@ pub proof fn leaving_out_changes_no_row(
           fisher.have_same_numbers(a.rows, fisher.sharing_at_least(b.rows, smallest_overlap))
         }
       } by {
-        prove fisher.has_tables_of(whole, b.rows)
-        prove fisher.has_tables_of(b.rows, whole)
-        fisher.rows_go_by_tables(whole, b.rows, alternative, cutoff)
+        fisher.rankings_go_by_counts(
+          whole, b.rows, universe, list, categories, universe, list, categories, cutoff,
+          alternative, smallest, largest,
+        )
         fisher.same_rows_stay(whole, b.rows, smallest_overlap)
       }
     }
@@ -279,9 +280,10 @@ pub proof fn repeats_and_order_change_nothing(
       }
     }
   } by {
-    prove fisher.has_tables_of(whole, same_whole)
-    prove fisher.has_tables_of(same_whole, whole)
-    fisher.rows_go_by_tables(whole, same_whole, alternative, cutoff)
+    fisher.rankings_go_by_counts(
+      whole, same_whole, universe, list, categories, same_universe, same_list, same_categories,
+      cutoff, alternative, smallest, largest,
+    )
     fisher.same_rows_stay(whole, same_whole, smallest_overlap)
   }
 }

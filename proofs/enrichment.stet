@@ -70,13 +70,13 @@ proof fn rows_keep_ranking(
 }
 
 // Whether each of the other rows' categories has the same table in `rows`.
-internal spec fn has_tables_of(rows: [StudyRow], others: [StudyRow]) -> Bool {
+spec fn has_tables_of(rows: [StudyRow], others: [StudyRow]) -> Bool {
   every other in others {
     any row in rows { row.index == other.index and row.table == other.table }
   }
 }
 
-internal spec fn follow_from_tables(
+spec fn follow_from_tables(
   rows: [StudyRow],
   alternative: Alternative,
   cutoff: Probability,
@@ -86,8 +86,62 @@ internal spec fn follow_from_tables(
   }
 }
 
+// Two studies whose genes give the same counts have the same numbers, before any row is left out.
+internal proof fn rankings_go_by_counts(
+  a: [StudyRow],
+  b: [StudyRow],
+  universe: [Str],
+  list: [Str],
+  categories: [Category],
+  same_universe: [Str],
+  same_list: [Str],
+  same_categories: [Category],
+  cutoff: Probability,
+  alternative: Alternative,
+  smallest: Int,
+  largest: Size?,
+) {
+  require categories.size == same_categories.size,
+    every i in 0..categories.size {
+      genes.count_alike(
+        universe,
+        list,
+        categories[i].genes,
+        same_universe,
+        same_list,
+        same_categories[i].genes,
+      )
+    }
+
+  require ranks_every_test(a, universe, list, categories, cutoff, alternative, smallest, largest)
+  require ranks_every_test(
+    b, same_universe, same_list, same_categories, cutoff, alternative, smallest, largest,
+  )
+
+  claim have_same_numbers(a, b)
+
+  prove every row in a {
+    any other in b { other.index == row.index }
+  }
+
+  prove every row in b {
+    any other in a { other.index == row.index }
+  }
+
+  prove every row in a {
+    every other in b { other.index != row.index or other.table == row.table }
+  }
+
+  prove has_tables_of(a, b)
+  prove has_tables_of(b, a)
+  prove follow_from_tables(a, alternative, cutoff)
+  prove follow_from_tables(b, alternative, cutoff)
+
+  rows_go_by_tables(a, b, alternative, cutoff)
+}
+
 // The categories' tables settle every other number in a study.
-internal proof fn rows_go_by_tables(
+proof fn rows_go_by_tables(
   a: [StudyRow],
   b: [StudyRow],
   alternative: Alternative,
@@ -160,11 +214,14 @@ proof fn effect_goes_by_table(a: StudyRow, b: StudyRow) {
   claim a.fold.is_fraction(b.fold.numerator.value(), b.fold.denominator.value())
   claim a.direction == b.direction
 
-  counting.cancel_factor(
-    a.fold.numerator.value() * b.fold.denominator.value(),
-    b.fold.numerator.value() * a.fold.denominator.value(),
-    (a.table.a + a.table.b) * (a.table.a + a.table.c),
-  )
+  spec t = a.table
+  same_fraction(a.fold, b.fold, t.a * (t.a + t.b + t.c + t.d), (t.a + t.b) * (t.a + t.c))
+}
+
+proof fn same_fraction(x: Fraction, y: Fraction, top: Int, bottom: Int) {
+  require x.is_fraction(top, bottom), y.is_fraction(top, bottom)
+
+  claim x.is_fraction(y.numerator.value(), y.denominator.value())
 }
 
 // The rows, the left-out categories and the untested ones divide the categories among them.

@@ -12,14 +12,50 @@ proof fn same_names_same_size<Name: Exact>(xs: [Name], ys: [Name]) {
   pigeonhole(ys, y => y, xs)
 }
 
+// So any test picks out as many names from one as from the other.
+proof fn same_names_same_count<Name: Exact>(xs: [Name], ys: [Name], test: fn(Name) -> Bool) {
+  require xs.all_distinct(x => x), ys.all_distinct(y => y)
+  require every x in xs { ys.has(x) }, every y in ys { xs.has(y) }
+
+  claim xs.count(x => test(x)) == ys.count(y => test(y))
+
+  same_names_same_size(xs.filter(x => test(x)), ys.filter(y => test(y)))
+}
+
+// A list of just the names that pass a test, each once, is as long as their count.
+proof fn size_is_count<Name: Exact>(picked: [Name], xs: [Name], test: fn(Name) -> Bool) {
+  require picked.all_distinct(x => x), xs.all_distinct(x => x)
+  require every x in picked { xs.has(x) and test(x) },
+    every x in xs { not test(x) or picked.has(x) }
+
+  claim picked.size == xs.count(x => test(x))
+
+  same_names_same_size(picked, xs.filter(x => test(x)))
+}
+
+proof fn GeneList.keys_are_measured(self, universe: [Str], list: [Str]) {
+  require @is_of(universe, list)
+
+  claim @universe.keys().all_distinct(gene => gene)
+  claim every gene in @universe.keys() { once_each(universe).has(gene) }
+  claim every gene in once_each(universe) { @universe.keys().has(gene) }
+}
+
 pub proof fn GeneList.sizes_are_counts(self, universe: [Str], list: [Str]) {
   require @is_of(universe, list)
 
   claim @universe_size() == once_each(universe).size, @size() == measured_count(universe, list)
   claim (@size() > 0) == any gene in list { universe.has(gene) }
 
+  @keys_are_measured(universe, list)
+
+  // Without these three steps, the search is long.
+  prove @listed.keys().all_distinct(gene => gene)
+  prove every gene in @listed.keys() { @universe.keys().has(gene) and list.has(gene) }
+  prove every gene in @universe.keys() { not list.has(gene) or @listed.keys().has(gene) }
   same_names_same_size(@universe.keys(), once_each(universe))
-  same_names_same_size(@listed.keys(), once_each(universe).filter(gene => list.has(gene)))
+  same_names_same_count(@universe.keys(), once_each(universe), gene => list.has(gene))
+  size_is_count(@listed.keys(), @universe.keys(), gene => list.has(gene))
   prove every gene in list { not universe.has(gene) or @listed.has(gene) }
 }
 
@@ -39,15 +75,11 @@ pub proof fn GeneList.overlap_is_counts(
     overlap.shared.has(gene) == (universe.has(gene) and list.has(gene) and category.has(gene))
   }
 
-  spec measured = once_each(universe)
-  same_names_same_size(
-    @universe.keys().filter(gene => category.has(gene)),
-    measured.filter(gene => category.has(gene)),
-  )
-  same_names_same_size(
-    overlap.shared,
-    measured.filter(gene => list.has(gene) and category.has(gene)),
-  )
+  spec (keys, measured) = (@universe.keys(), once_each(universe))
+  @keys_are_measured(universe, list)
+  same_names_same_count(keys, measured, gene => category.has(gene))
+  same_names_same_count(keys, measured, gene => list.has(gene) and category.has(gene))
+  size_is_count(overlap.shared, keys, gene => list.has(gene) and category.has(gene))
 }
 
 // No cell of a table that's counted from names is negative.
@@ -94,10 +126,9 @@ pub proof fn counts_go_by_names(
 
   spec (xs, ys) = (once_each(universe), once_each(same_universe))
   same_names_same_size(xs, ys)
-  same_names_same_size(xs.filter(x => list.has(x)), ys.filter(y => same_list.has(y)))
-  same_names_same_size(xs.filter(x => category.has(x)), ys.filter(y => same_category.has(y)))
-  same_names_same_size(
-    xs.filter(x => list.has(x) and category.has(x)),
-    ys.filter(y => same_list.has(y) and same_category.has(y)),
-  )
+  same_names_same_count(xs, ys, gene => list.has(gene))
+  same_names_same_count(xs, ys, gene => category.has(gene))
+  same_names_same_count(xs, ys, gene => list.has(gene) and category.has(gene))
+  prove every y in ys { list.has(y) == same_list.has(y) }
+  prove every y in ys { category.has(y) == same_category.has(y) }
 }

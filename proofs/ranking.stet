@@ -119,6 +119,16 @@ proof fn threshold_by_scaling(
   } else {
     not is_scaled(q, p, place, tests) or cutoff.is_below(q)
   }
+
+  // q <= top / bottom, and the threshold is met when top / bottom <= cutoff.
+  spec (top, bottom) = (p.numerator.value() * tests, p.denominator.value() * place)
+  at_most_through(q, top, bottom, cutoff)
+}
+
+proof fn at_most_through(a: Probability, top: Int, bottom: Int, b: Probability) {
+  require 0 < bottom, a.numerator.value() * bottom <= top * a.denominator.value()
+
+  claim if top * b.denominator.value() <= b.numerator.value() * bottom { not b.is_below(a) }
 }
 
 // Each later test has a p-value that's no smaller, and a place that's at most the number of tests.
