@@ -3,7 +3,7 @@
 set -eu
 status=0
 
-sed 's|^import fisher|import bio/fisher|' test/caller/every_call.stet | test/caller/release.sh ||
+sed 's|^import fisher|import bio/fisher|' caller/every_call.stet | caller/release.sh ||
   status=1
 
 # A proof that only just passes may be lost in a program that makes other calls. `stet prove` saves

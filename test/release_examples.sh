@@ -11,7 +11,7 @@ block() {
 
 examples=$(grep -c '^```stet$' README.md)
 for example in $(seq "$examples"); do
-  printed=$(block stet "$example" | test/caller/release.sh)
+  printed=$(block stet "$example" | caller/release.sh)
   if [ "$printed" != "$(block text "$example")" ]; then
     printf 'example %s printed:\n%s\n' "$example" "$printed" >&2
     exit 1
