@@ -27,6 +27,11 @@ test "the first line with no tab or no name is refused by its number" {
   expect parse_gmt("A\tx\n \n\t") fails GmtError { line: 2, problem: :no_tab }
 }
 
+test "a refused line's number counts every kind of ending, and CR LF as one" {
+  expect parse_gmt("A\tx\tg1\rB\tx\r\n\rC") fails GmtError { line: 4, problem: :no_tab }
+  expect parse_gmt("A\tx\r\r\nB") fails GmtError { line: 3, problem: :no_tab }
+}
+
 expect "{GmtError { line: 3, problem: :no_tab }}" == "line 3 of the gene sets has no tab"
 
 // Any text that can be a name: it isn't empty, and holds no separator.

@@ -155,6 +155,31 @@ test "a smallest overlap may leave no rows" {
   expect study.rows.is_empty() and left_out(study) == ["up 6", "down 0"]
 }
 
+fn usual_study(
+  categories: [Category],
+  universe: [Text] = span(1, 20),
+  list: [Text] = span(1, 10),
+  smallest: Size = 0,
+) -> Study {
+  fisher.study(universe, list, categories, Probability.parse("0.05"), smallest: smallest)
+}
+
+fn usual_text(ending: Str) -> Text {
+  "up\tabout\t{span(1, 6).join("\t")}{ending}down\tabout\t{span(11, 16).join("\t")}{ending}"
+}
+
+fn expect_usual_result(study: Study, dropped: [Text] = []) {
+  expect study.rows.map(numbers) == [
+    "1 up 6 4 / 0 10 7/646 7/646 true 2/1 enriched",
+    "1 down 0 10 / 6 4 7/646 7/646 true 0/1 depleted",
+  ]
+  expect study.dropped == dropped and study.untested.is_empty() and study.left_out.is_empty()
+}
+
+test "a study's result is the same however its gene sets' lines end" {
+  expect_usual_result(usual_study(fisher.parse_gmt(usual_text(each("\n", "\r", "\r\n", "\r\r\n")))))
+}
+
 fn few_shared(
   smallest_overlap: Size,
   smallest: Size = 0,
