@@ -35,10 +35,40 @@ test "a refused line's number counts every kind of ending, and CR LF as one" {
 expect "{GmtError { line: 3, problem: :no_tab }}" == "line 3 of the gene sets has no tab"
 
 // Any text that can be a name: it isn't empty, and holds no separator.
-fn field(text: Str) -> Text { "{text.replace("\t", "").replace("\n", "")}." }
+fn field(text: Str) -> Text {
+  "{text.replace("\t", "").replace("\n", "").replace("\r", "")}."
+}
 
-test "what's written reads back" (given: List<Category>, description: Text, is_windows: Bool) {
-  categories = given.map(each => Category { name: field(each.name), genes: each.genes.map(field) })
-  lines = categories.map(each => "{each.name}\t{field(description)}\t{each.genes.join("\t")}")
-  expect parse_gmt(lines.join(if is_windows { "\r\n" } else { "\n" })) == categories
+table Ending | characters: Str {
+  lf         | "\n"
+  cr         | "\r"
+  cr_lf      | "\r\n"
+}
+
+// A category's line, and the endings of any empty lines before it.
+data Line { before: List<Ending>, name: Text, description: Text, genes: List<Text>, ending: Ending }
+
+fn Line.category(self) -> Category { Category { name: field(@name), genes: @genes.map(field) } }
+
+fn Line.written(self) -> Text {
+  fields = [field(@name), field(@description)] + @genes.map(field)
+  "{@before.map(ending => ending.characters).join("")}{fields.join("\t")}{@ending.characters}"
+}
+
+test "what's written reads back, however each line ends" (lines: List<Line>) {
+  text = lines.map(line => line.written()).join("")
+  expect parse_gmt(each(text, text.trim_chars(ascii_set("\r\n"))))
+    == lines.map(line => line.category())
+}
+
+test "a refused line's number is one more than the endings before it" (lines: List<Line>) {
+  endings = lines.flat_map(line => line.before + [line.ending])
+  text = lines.map(line => line.written()).join("")
+
+  // An empty line's line feed makes one ending with a carriage return that's just before it.
+  merged = text.count("\r\n") - endings.count(ending => ending is :cr_lf)
+  expect parse_gmt("{text}no tab") fails GmtError {
+    line: endings.size - merged + 1,
+    problem: :no_tab,
+  }
 }
