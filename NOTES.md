@@ -43,6 +43,5 @@ huge one-sided tests.
 - If a study could be refused for several reasons, a repeated name comes first, and then crossed
   limits. The name that's given is the first to be repeated, even if that category isn't tested.
 - In gene set text, a line has a name, a description that's ignored and then any genes, separated by
-  tabs. Empty lines, empty gene fields and one carriage return at a line's end are ignored. Nothing
-  else is trimmed, not even a byte order mark. A refused line's number counts from 1, empty lines
-  included.
+  tabs. Empty lines and empty gene fields are ignored. Nothing is trimmed, not even a byte order
+  mark. A refused line's number counts from 1, empty lines included.

@@ -106,6 +106,10 @@ shares fewer genes than that with the list has no row, and is listed in `left_ou
 A study fails with a `StudyError`: `:repeated_category(name)`, `:smallest_over_largest` or
 `:no_gene_in_universe`. The last usually means the wrong kind of identifier.
 
+### Gene set text
+A line ends at a line feed, at a carriage return, or at a carriage return and then a line feed, which
+is one ending. Endings may be mixed, and a refused line's number counts them all.
+
 ## Speed
 The package steps from one table to the next by a small multiplication and an exact division, done in
 one pass over a long integer. It walks either the tables that count or those that don't, whichever

@@ -16,14 +16,10 @@ pub GmtError is Shown {
 }
 
 // Reads a category from each line: its name, a description that's ignored and then any genes, all
-// separated by tabs. Empty lines, empty gene fields and a carriage return at a line's end are
-// ignored.
+// separated by tabs. Empty lines and empty gene fields are ignored.
 pub fn parse_gmt(text: Str) -> List<Category> fails GmtError {
   var categories = List<Category>()
-
-  // `lines` would keep a carriage return on a last line that has no line feed.
-  for at, whole_line in text.split('\n').list() {
-    line = whole_line.trim_suffix("\r")
+  for at, line in lines_of(text) {
     if line.is_empty() { continue }
     fields = line.split('\t').list()
     if fields.size < 2 { fail GmtError { line: at + 1, problem: :no_tab } }
@@ -33,4 +29,9 @@ pub fn parse_gmt(text: Str) -> List<Category> fails GmtError {
   }
 
   categories
+}
+
+// A line ends at LF, at CR, or at CR LF, which is one ending. `Str.lines` doesn't end one at a CR.
+fn lines_of(text: Str) -> List<Str> {
+  text.split('\n').list().flat_map(part => part.trim_suffix("\r").split('\r').list())
 }

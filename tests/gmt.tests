@@ -16,8 +16,8 @@ expect parse_gmt("A\tx\tg1\r") == [Category { name: "A", genes: ["g1"] }]
 expect parse_gmt("A\t") == [Category { name: "A", genes: [] }]
 
 test "nothing else is trimmed or dropped" {
-  expect parse_gmt("\u{feff}A \tx\t \tg\r1\tg2\tg2\tg3\r\r\n")
-    == [Category { name: "\u{feff}A ", genes: [" ", "g\r1", "g2", "g2", "g3\r"] }]
+  expect parse_gmt("\u{feff}A \tx\t \tg\u{c}1\tg2\tg2\tg3\u{85}\n")
+    == [Category { name: "\u{feff}A ", genes: [" ", "g\u{c}1", "g2", "g2", "g3\u{85}"] }]
 }
 
 test "the first line with no tab or no name is refused by its number" {
