@@ -15,6 +15,12 @@ test "a text with only empty lines has no categories" {
 expect parse_gmt("A\tx\tg1\r") == [Category { name: "A", genes: ["g1"] }]
 expect parse_gmt("A\t") == [Category { name: "A", genes: [] }]
 
+test "spaces at the ends of a field are ignored, and those inside it stay" {
+  expect parse_gmt(" cell cycle \tabout\t g1\t \tg 2 \n  \n")
+    == [Category { name: "cell cycle", genes: ["g1", "g 2"] }]
+  expect parse_gmt(" \tx\tg1") fails GmtError { line: 1, problem: :empty_name }
+}
+
 test "nothing else is trimmed or dropped" {
   expect parse_gmt("\u{feff}A \tx\t \tg\u{c}1\tg2\tg2\tg3\u{85}\n")
     == [Category { name: "\u{feff}A ", genes: [" ", "g\u{c}1", "g2", "g2", "g3\u{85}"] }]

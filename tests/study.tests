@@ -177,7 +177,13 @@ fn expect_usual_result(study: Study, dropped: [Text] = []) {
 }
 
 test "a study's result is the same however its gene sets' lines end" {
-  expect_usual_result(usual_study(fisher.parse_gmt(usual_text(each("\n", "\r", "\r\n", "\r\r\n")))))
+  ending = each("\n", "\r", "\r\n", "\r\r\n", " \n", "  \r")
+  expect_usual_result(usual_study(fisher.parse_gmt(usual_text(ending))))
+}
+
+test "a name that's given to a study directly isn't trimmed" {
+  study = usual_study(fisher.parse_gmt(usual_text("\n")), list: span(1, 10) + ["g11 "])
+  expect_usual_result(study, dropped: ["g11 "])
 }
 
 fn few_shared(
