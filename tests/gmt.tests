@@ -40,10 +40,18 @@ test "a refused line's number counts every kind of ending, and CR LF as one" {
 
 expect "{GmtError { line: 3, problem: :no_tab }}" == "line 3 of the gene sets has no tab"
 
-// Any text that can be a name: it isn't empty, and holds no separator.
-fn field(text: Str) -> Text {
-  "{text.replace("\t", "").replace("\n", "").replace("\r", "")}."
+type Spaces = Int where 0 <= it <= 3
+
+// A field, and the spaces around it.
+data Field { before: Spaces, text: Text, after: Spaces }
+
+// Any text that can be a name: it isn't empty, and has no separator, nor a space at either end.
+fn Field.name(self) -> Text {
+  name = @text.replace("\t", "").replace("\n", "").replace("\r", "")
+  if name.is_empty() or name.starts_with(" ") or name.ends_with(" ") { ".{name}." } else { name }
 }
+
+fn Field.written(self) -> Text { " ".repeat(@before) + @name() + " ".repeat(@after) }
 
 table Ending | characters: Str {
   lf         | "\n"
@@ -51,24 +59,40 @@ table Ending | characters: Str {
   cr_lf      | "\r\n"
 }
 
-// A category's line, and the endings of any empty lines before it.
-data Line { before: List<Ending>, name: Text, description: Text, genes: List<Text>, ending: Ending }
+// A line with no category.
+data Blank { spaces: Spaces, ending: Ending }
 
-fn Line.category(self) -> Category { Category { name: field(@name), genes: @genes.map(field) } }
-
-fn Line.written(self) -> Text {
-  fields = [field(@name), field(@description)] + @genes.map(field)
-  "{@before.map(ending => ending.characters).join("")}{fields.join("\t")}{@ending.characters}"
+// A category's line, and any blank ones before it.
+data Line {
+  before: List<Blank>,
+  name: Field,
+  description: Field,
+  genes: List<Field>,
+  // Gene fields that have only spaces.
+  empty_genes: List<Spaces>,
+  ending: Ending,
 }
 
-test "what's written reads back, however each line ends" (lines: List<Line>) {
+fn Line.category(self) -> Category {
+  Category { name: @name.name(), genes: @genes.map(gene => gene.name()) }
+}
+
+fn Line.written(self) -> Text {
+  blanks = @before.map(blank => " ".repeat(blank.spaces) + blank.ending.characters)
+  fields = [@name.written(), @description.written()]
+    + @empty_genes.map(spaces => " ".repeat(spaces))
+    + @genes.map(gene => gene.written())
+  blanks.join("") + fields.join("\t") + @ending.characters
+}
+
+test "what's written reads back, whatever its line endings and spaces" (lines: List<Line>) {
   text = lines.map(line => line.written()).join("")
   expect parse_gmt(each(text, text.trim_chars(ascii_set("\r\n"))))
     == lines.map(line => line.category())
 }
 
 test "a refused line's number is one more than the endings before it" (lines: List<Line>) {
-  endings = lines.flat_map(line => line.before + [line.ending])
+  endings = lines.flat_map(line => line.before.map(blank => blank.ending) + [line.ending])
   text = lines.map(line => line.written()).join("")
 
   // An empty line's line feed makes one ending with a carriage return that's just before it.
