@@ -32,6 +32,8 @@ huge one-sided tests.
     as untested.
 15. The smallest overlap only takes rows away. It changes nothing in those that stay, and without it
     nothing is left out.
+16. A program that adds the package can be released, whichever calls it makes.
+17. Line endings, and spaces at the ends of a field of gene set text, never change a study's result.
 
 ## Other rules
 - A table with an empty row or column is the only one with its margins, so its p-value is 1.
@@ -43,5 +45,5 @@ huge one-sided tests.
 - If a study could be refused for several reasons, a repeated name comes first, and then crossed
   limits. The name that's given is the first to be repeated, even if that category isn't tested.
 - In gene set text, a line has a name, a description that's ignored and then any genes, separated by
-  tabs. Empty lines and empty gene fields are ignored. Nothing is trimmed, not even a byte order
-  mark. A refused line's number counts from 1, empty lines included.
+  tabs. Empty lines and empty gene fields are ignored, but a line with a tab isn't empty. A byte
+  order mark isn't trimmed. A refused line's number counts from 1, empty lines included.

@@ -110,6 +110,10 @@ A study fails with a `StudyError`: `:repeated_category(name)`, `:smallest_over_l
 A line ends at a line feed, at a carriage return, or at a carriage return and then a line feed, which
 is one ending. Endings may be mixed, and a refused line's number counts them all.
 
+Spaces (U+0020) at both ends of every field are ignored. So a field of only spaces is empty, and so
+is a line of only spaces. Spaces inside a name stay. Nothing else is trimmed, and nor are names that
+you give to `study` directly.
+
 ## Speed
 The package steps from one table to the next by a small multiplication and an exact division, done in
 one pass over a long integer. It walks either the tables that count or those that don't, whichever

@@ -16,12 +16,13 @@ pub GmtError is Shown {
 }
 
 // Reads a category from each line: its name, a description that's ignored and then any genes, all
-// separated by tabs. Empty lines and empty gene fields are ignored.
+// separated by tabs. Spaces at both ends of a field are ignored, and so are lines and gene fields
+// that are then empty.
 pub fn parse_gmt(text: Str) -> List<Category> fails GmtError {
   var categories = List<Category>()
   for at, line in lines_of(text) {
-    if line.is_empty() { continue }
-    fields = line.split('\t').list()
+    if line.trim_chars(" ").is_empty() { continue }
+    fields = line.split('\t').map(field => field.trim_chars(" "))
     if fields.size < 2 { fail GmtError { line: at + 1, problem: :no_tab } }
     if fields[0].is_empty() { fail GmtError { line: at + 1, problem: :empty_name } }
     genes = fields[2..].filter(gene => not gene.is_empty()).map(gene => copy gene)

@@ -22,15 +22,16 @@ test "spaces at the ends of a field are ignored, and those inside it stay" {
 }
 
 test "nothing else is trimmed or dropped" {
-  expect parse_gmt("\u{feff}A \tx\t \tg\u{c}1\tg2\tg2\tg3\u{85}\n")
-    == [Category { name: "\u{feff}A ", genes: [" ", "g\u{c}1", "g2", "g2", "g3\u{85}"] }]
+  expect parse_gmt("\u{feff}A\u{a0}\tx\t\u{c}\tg\u{c}1\tg2\tg2\tg3\u{85}\n")
+    == [Category { name: "\u{feff}A\u{a0}", genes: ["\u{c}", "g\u{c}1", "g2", "g2", "g3\u{85}"] }]
 }
 
 test "the first line with no tab or no name is refused by its number" {
   expect parse_gmt("A\tx\tg1\n\nB g2 g3\n") fails GmtError { line: 3, problem: :no_tab }
   expect parse_gmt("\tx\tg1") fails GmtError { line: 1, problem: :empty_name }
   expect parse_gmt("\r\n\t\r\nB") fails GmtError { line: 2, problem: :empty_name }
-  expect parse_gmt("A\tx\n \n\t") fails GmtError { line: 2, problem: :no_tab }
+  expect parse_gmt("A\tx\n \n\t") fails GmtError { line: 3, problem: :empty_name }
+  expect parse_gmt("A\tx\n\u{c}\n\t") fails GmtError { line: 2, problem: :no_tab }
 }
 
 test "a refused line's number counts every kind of ending, and CR LF as one" {
