@@ -186,6 +186,29 @@ test "a name that's given to a study directly isn't trimmed" {
   expect_usual_result(study, dropped: ["g11 "])
 }
 
+// The same genes with the wrong kind of identifier.
+fn upper(genes: [Text]) -> List<Text> { genes.map(gene => gene.upper_ascii()) }
+
+fn usual_categories(more: [Text] = []) -> List<Category> {
+  [category("up", span(1, 6) + more), category("down", span(11, 16) + more)]
+}
+
+fn empty_names(count: Size) -> List<Text> { List.filled(count, "") }
+
+test "an empty name is ignored in the universe, the list and the categories" {
+  universe = span(1, 20) + empty_names(each(0, 1))
+  list = span(1, 10) + empty_names(each(0, 1))
+  expect_usual_result(usual_study(usual_categories(empty_names(each(0, 1))), universe, list))
+}
+
+test "an empty name doesn't excuse a list with no gene in the universe" {
+  expect usual_study(
+    usual_categories(),
+    span(1, 20) + [""],
+    upper(span(1, 10)) + [""],
+  ) fails :no_gene_in_universe
+}
+
 fn few_shared(
   smallest_overlap: Size,
   smallest: Size = 0,
