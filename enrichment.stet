@@ -77,7 +77,8 @@ pub fn study(
   spec has_repeat = not categories.all_distinct(category => category.name)
   spec has_crossed_limits = largest is some(most) and smallest > most
 
-  claim fails == (has_repeat or has_crossed_limits or not any gene in list { universe.has(gene) })
+  claim fails
+    == (has_repeat or has_crossed_limits or not any gene in list { has_gene(universe, gene) })
 
   // The rows are what's left of a ranking of every tested category.
   claim if succeeds {
@@ -124,7 +125,7 @@ pub fn study(
 
   claim if succeeds {
     result.dropped.all_distinct(gene => gene) and every gene: Text {
-      result.dropped.has(gene) == (list.has(gene) and not universe.has(gene))
+      result.dropped.has(gene) == (has_gene(list, gene) and not universe.has(gene))
     }
   }
 

@@ -8,7 +8,7 @@ must only panic explicitly
 
 import big { Nat }
 import ./counting { combinations, factorial }
-import ./genes { GeneList, Overlap, measured_count, once_each, shared_count }
+import ./genes { GeneList, Overlap, has_gene, measured_count, once_each, shared_count }
 import ./hypergeometric { Draw }
 import ./probability
 import ./ranking

@@ -1,14 +1,19 @@
-// Counts gene names. They match exactly, and each counts once however often it's given.
+// Counts gene names. They match exactly, and each counts once however often it's given. An empty
+// name is no gene.
 part proofs/genes
 
-// Each of the names once, in the order in which they first appear.
+// Whether `name` is a gene, and is among `names`.
+pub spec fn has_gene(names: [Str], name: Str) -> Bool { name != "" and names.has(name) }
+
+// Each of the genes once, in the order in which they first appear.
 pub spec fn once_each(names: [Str]) -> [Str] {
   claim result.all_distinct(name => name)
-  claim every name in names { result.has(name) }, every name in result { names.has(name) }
+  claim every name in names { name == "" or result.has(name) }
+  claim every name in result { has_gene(names, name) }
 
   last = names.last() else return []
   earlier = once_each(names[..names.size - 1])
-  if earlier.has(last) { earlier } else { earlier + [last] }
+  if last == "" or earlier.has(last) { earlier } else { earlier + [last] }
 }
 
 // How many different genes of the universe are among `names`.

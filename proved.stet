@@ -1,6 +1,6 @@
 // Laws that the package keeps. This file is only here for its proofs.
 import ./fisher { Alternative, Category, Probability, StudyRow, Table }
-import ./genes { are_same_names }
+import ./genes { are_same_genes }
 import ./probability
 import ./ranking { meets_threshold }
 
@@ -212,8 +212,8 @@ pub proof fn no_category_vanishes(
   }
 }
 
-// Repeating or reordering genes, in the universe, the list or any category, changes no number in
-// any row.
+// Repeating or reordering genes, or adding empty names, in the universe, the list or any category,
+// changes no number in any row.
 pub proof fn repeats_and_order_change_nothing(
   universe: [Str],
   list: [Str],
@@ -227,10 +227,10 @@ pub proof fn repeats_and_order_change_nothing(
   largest: Size?,
   smallest_overlap: Size,
 ) {
-  require are_same_names(universe, same_universe), are_same_names(list, same_list)
+  require are_same_genes(universe, same_universe), are_same_genes(list, same_list)
   require categories.size == same_categories.size,
     every i in 0..categories.size {
-      are_same_names(categories[i].genes, same_categories[i].genes)
+      are_same_genes(categories[i].genes, same_categories[i].genes)
     }
 
   claim if fisher.study(

@@ -76,7 +76,7 @@ pub spec fn Table.counts(self, universe: [Str], list: [Str], category: [Str]) ->
 // Whether `shared` is the genes that are in all three, each once.
 pub spec fn are_shared(shared: [Text], universe: [Str], list: [Str], category: [Text]) -> Bool {
   shared.all_distinct(gene => gene) and every gene: Text {
-    shared.has(gene) == (universe.has(gene) and list.has(gene) and category.has(gene))
+    shared.has(gene) == (has_gene(universe, gene) and list.has(gene) and category.has(gene))
   }
 }
 

@@ -91,9 +91,9 @@ pub proof fn counts_are_possible(universe: [Str], list: [Str], category: [Str]) 
   claim in_list + in_category - shared <= once_each(universe).size
 }
 
-// Whether two lists differ only in their order and their repeats.
-pub spec fn are_same_names(xs: [Str], ys: [Str]) -> Bool {
-  (every x in xs { ys.has(x) }) and every y in ys { xs.has(y) }
+// Whether two lists differ only in their order, their repeats and their empty names.
+pub spec fn are_same_genes(xs: [Str], ys: [Str]) -> Bool {
+  (every x in xs { x == "" or ys.has(x) }) and every y in ys { y == "" or xs.has(y) }
 }
 
 pub spec fn count_alike(
@@ -119,8 +119,8 @@ pub proof fn counts_go_by_names(
   same_list: [Str],
   same_category: [Str],
 ) {
-  require are_same_names(universe, same_universe), are_same_names(list, same_list)
-  require are_same_names(category, same_category)
+  require are_same_genes(universe, same_universe), are_same_genes(list, same_list)
+  require are_same_genes(category, same_category)
 
   claim count_alike(universe, list, category, same_universe, same_list, same_category)
 

@@ -390,3 +390,37 @@ test "repeating or reordering genes changes no number" (
   expect first.rows.map(numbers) == second.rows.map(numbers) and first.untested == second.untested
   expect first.left_out == second.left_out
 }
+
+// The same genes in the same order, with up to two empty names among them.
+fn with_empty_names(genes: [Text], edit rng: random.Rng) -> List<Text> {
+  var more = copy genes
+  for _ in 0..rng.below(3) { more.insert(rng.below(more.size + 1), "") }
+  more
+}
+
+// All that a study returns, or why it's refused.
+fn outcome(universe: [Text], list: [Text], categories: [Category], least: Size) -> Text {
+  cutoff = Probability.parse("0.6")
+  study = fisher.study(universe, list, categories, cutoff, :two_sided, 0, 5, least) catch e {
+    return "{e}"
+  }
+
+  rows = study.rows.map(row => "{row.index} {numbers(row)} {row.shared}")
+  "{rows} {study.dropped} {untested(study)} {left_out(study)}"
+}
+
+test "empty names change nothing in a result or a refusal" (
+  measured: List<Gene>,
+  listed: List<Gene>,
+  sets: List<List<Gene>>,
+  seed: u64,
+  least: Limit,
+) {
+  (universe, list, categories) = (named(measured), named(listed), numbered(sets))
+  var rng = random.new(seed)
+  same_universe = with_empty_names(universe, edit rng)
+  same_list = with_empty_names(list, edit rng)
+  others = categories.map(each => category(each.name, with_empty_names(each.genes, edit rng)))
+  expect outcome(same_universe, same_list, others, least)
+    == outcome(universe, list, categories, least)
+}
