@@ -33,7 +33,8 @@ huge one-sided tests.
 15. The smallest overlap only takes rows away. It changes nothing in those that stay, and without it
     nothing is left out.
 16. A program that adds the package can be released, whichever calls it makes.
-17. Line endings, and spaces at the ends of a field of gene set text, never change a study's result.
+17. Line endings, spaces at the ends of a field of gene set text, and empty gene names never change
+    a study's result.
 
 ## Other rules
 - A table with an empty row or column is the only one with its margins, so its p-value is 1.

@@ -81,6 +81,9 @@ the list and the categories before anything is counted. A category is tested if 
 and its size is from `smallest` to `largest`, even if it shares no gene with the list. By default
 there are no limits, and the test is two-sided.
 
+An empty name, as from a blank line in a file, is no gene. It's ignored in the universe, the list and
+every category, as if it hadn't been given, and it isn't among the dropped genes.
+
 To do without the rows that rest on a gene or two, give a smallest overlap, as in
 `fisher.study(universe, list, categories, cutoff, smallest_overlap: 3)`. A tested category that
 shares fewer genes than that with the list has no row, and is listed in `left_out`. The default is
@@ -171,7 +174,7 @@ from 1. Tied tests share a rank, but each has its own place.
   with a smaller or equal p-value.
 
 **Studies.** study_definition.stet says what a result is, in terms of the names that `study` is
-given. Reading those names with `parse_gmt` is only tested.
+given, and counts no empty name as a gene. Reading those names with `parse_gmt` is only tested.
 - A study is refused exactly when two categories have the same name, the smallest size is over the
   largest, or no gene of the list is in the universe.
 - A category is tested exactly when the number of its genes in the universe is over 0 and within the
@@ -187,8 +190,8 @@ given. Reading those names with `parse_gmt` is only tested.
 - A smallest overlap changes no number in the rows that stay, nor their order.
 - `shared` has just the genes of the universe that are in both the list and the category, and
   `dropped` has just the list's genes that aren't in the universe. Neither repeats a gene.
-- Repeating or reordering genes, in the universe, the list or any category, never changes a number
-  in any row.
+- Repeating or reordering genes, or adding empty names, in the universe, the list or any category,
+  never changes a number in any row.
 
 **Reading and writing.** notation.stet says what number a text stands for.
 - `parse` accepts exactly the decimals and fractions from 0 to 1 that are within `max_digits`, and

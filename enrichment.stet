@@ -61,9 +61,10 @@ pub StudyError is Shown {
 
 // Tests `list` against each category, ranks the tests and applies the false discovery cutoff.
 // `universe` is the genes that were measured, and any other is dropped before anything is counted.
-// Names match exactly, and a repeated gene counts once. A category is tested if it then isn't empty
-// and its size is from `smallest` to `largest`, whatever it shares with the list. If it shares
-// fewer than `smallest_overlap` genes it has no row, but it still counts as a test.
+// Names match exactly, a repeated gene counts once, and an empty name is no gene. A category is
+// tested if it then isn't empty and its size is from `smallest` to `largest`, whatever it shares
+// with the list. If it shares fewer than `smallest_overlap` genes it has no row, but it still
+// counts as a test.
 pub fn study(
   universe: [Str],
   list: [Str],

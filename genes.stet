@@ -40,8 +40,8 @@ pub data Overlap { category_size: Size, shared: List<Text> }
 
 // Whether this was made from those names.
 pub spec fn GeneList.is_of(self, universe: [Str], list: [Str]) -> Bool {
-  (every gene in universe { @universe.has(gene) })
-    and (every gene in @universe { universe.has(gene) })
+  (every name in universe { name == "" or @universe.has(name) })
+    and (every gene in @universe { has_gene(universe, gene) })
     and (every gene in list { not @universe.has(gene) or @listed.has(gene) })
     and every gene in @listed { @universe.has(gene) and list.has(gene) }
 }
@@ -58,11 +58,11 @@ pub fn GeneList.new(universe: [Str], list: [Str]) -> GeneList {
   claim result.is_of(universe, list)
   claim result.dropped.all_distinct(gene => gene)
   claim every gene: Text {
-    result.dropped.has(gene) == (list.has(gene) and not universe.has(gene))
+    result.dropped.has(gene) == (has_gene(list, gene) and not universe.has(gene))
   }
 
-  measured = set_of(universe)
-  given = set_of(list)
+  measured = genes_among(universe)
+  given = genes_among(list)
   GeneList {
     listed: given.intersection(measured),
     dropped: given.difference(measured).into_list(),
@@ -83,11 +83,14 @@ pub fn GeneList.overlap(self, category: [Text]) -> Overlap {
   Overlap { category_size: members.size, shared: @listed.intersection(members).into_list() }
 }
 
-fn set_of(names: [Str]) -> Set<Text> {
-  claim every name in names { result.has(name) }, every name in result { names.has(name) }
+fn genes_among(names: [Str]) -> Set<Text> {
+  claim every name in names { name == "" or result.has(name) }
+  claim every gene in result { has_gene(names, gene) }
 
   var set = Set<Text>()
-  for name in names { set.add(name) }
+  for name in names {
+    if not name.is_empty() { set.add(name) }
+  }
 
   set
 }

@@ -6,9 +6,9 @@ test "a repeated gene counts once, and one that wasn't measured is dropped" {
   expect list.overlap([]) == Overlap { category_size: 0, shared: [] }
 }
 
-test "names aren't trimmed or normalized, and an empty one is a name too" {
+test "names aren't trimmed or normalized, and an empty one is no gene" {
   list = GeneList.new(["\u{e9}", "a", ""], ["e\u{301}", "a ", ""])
-  expect list.size() == 1 and list.dropped == ["e\u{301}", "a "]
+  expect (list.size(), list.universe_size()) == (0, 2) and list.dropped == ["e\u{301}", "a "]
 }
 
 test "shared genes are in the list's order, whether the category is smaller or larger" {

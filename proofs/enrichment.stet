@@ -254,20 +254,32 @@ internal proof fn parts_name_each_once(
 
   claim has_each_once(study, categories)
 
-  prove whole.all_distinct(row => row.name)
   prove every name: Text { study.times_named(name) == Int(has_name(categories, name)) } by {
     prove study.rows.count(row => row.name == name) == Int(has_name(kept, name)) by {
+      prove whole.all_distinct(row => row.name)
       counts_once(study.rows, row => row.name, name)
     }
 
-    prove study.left_out.count(each => each.name == name) == Int(has_name(left_out, name)) by {
-      counts_once(study.left_out, each => each.name, name)
-    }
-
-    prove study.untested.count(each => each.name == name) == Int(has_name(untested, name)) by {
-      counts_once(study.untested, each => each.name, name)
-    }
+    same_names_count_once(study.left_out, each => each.name, left_out, name)
+    same_names_count_once(study.untested, each => each.name, untested, name)
+    prove Int(has_name(kept, name)) + Int(has_name(left_out, name)) + Int(has_name(untested, name))
+      == Int(has_name(categories, name))
   }
+}
+
+// A list that has these categories' names has each of them once.
+proof fn same_names_count_once<T: Exact>(
+  xs: [T],
+  name_of: fn(T) -> Text,
+  categories: [Category],
+  name: Text,
+) {
+  require categories.all_distinct(category => category.name)
+  require xs.size == categories.size, every i in 0..xs.size { name_of(xs[i]) == categories[i].name }
+
+  claim xs.count(x => name_of(x) == name) == Int(has_name(categories, name))
+
+  counts_once(xs, name_of, name)
 }
 
 proof fn counts_once<T: Exact>(xs: [T], name_of: fn(T) -> Text, name: Text) {

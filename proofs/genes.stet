@@ -45,7 +45,7 @@ pub proof fn GeneList.sizes_are_counts(self, universe: [Str], list: [Str]) {
   require @is_of(universe, list)
 
   claim @universe_size() == once_each(universe).size, @size() == measured_count(universe, list)
-  claim (@size() > 0) == any gene in list { universe.has(gene) }
+  claim (@size() > 0) == any gene in list { has_gene(universe, gene) }
 
   @keys_are_measured(universe, list)
 
@@ -56,7 +56,7 @@ pub proof fn GeneList.sizes_are_counts(self, universe: [Str], list: [Str]) {
   same_names_same_size(@universe.keys(), once_each(universe))
   same_names_same_count(@universe.keys(), once_each(universe), gene => list.has(gene))
   size_is_count(@listed.keys(), @universe.keys(), gene => list.has(gene))
-  prove every gene in list { not universe.has(gene) or @listed.has(gene) }
+  prove every gene in list { not has_gene(universe, gene) or @listed.has(gene) }
 }
 
 pub proof fn GeneList.overlap_is_counts(
@@ -72,7 +72,7 @@ pub proof fn GeneList.overlap_is_counts(
   claim overlap.shared.size == shared_count(universe, list, category)
   claim overlap.shared.all_distinct(gene => gene)
   claim every gene: Text {
-    overlap.shared.has(gene) == (universe.has(gene) and list.has(gene) and category.has(gene))
+    overlap.shared.has(gene) == (has_gene(universe, gene) and list.has(gene) and category.has(gene))
   }
 
   spec (keys, measured) = (@universe.keys(), once_each(universe))
@@ -129,6 +129,21 @@ pub proof fn counts_go_by_names(
   same_names_same_count(xs, ys, gene => list.has(gene))
   same_names_same_count(xs, ys, gene => category.has(gene))
   same_names_same_count(xs, ys, gene => list.has(gene) and category.has(gene))
-  prove every y in ys { list.has(y) == same_list.has(y) }
-  prove every y in ys { category.has(y) == same_category.has(y) }
+  same_test_same_count(ys, gene => list.has(gene), gene => same_list.has(gene))
+  same_test_same_count(ys, gene => category.has(gene), gene => same_category.has(gene))
+  same_test_same_count(
+    ys,
+    gene => list.has(gene) and category.has(gene),
+    gene => same_list.has(gene) and same_category.has(gene),
+  )
+}
+
+proof fn same_test_same_count<Name: Exact>(
+  xs: [Name],
+  test: fn(Name) -> Bool,
+  other: fn(Name) -> Bool,
+) {
+  require every x in xs { test(x) == other(x) }
+
+  claim xs.count(x => test(x)) == xs.count(x => other(x))
 }
