@@ -46,7 +46,11 @@ pub data StudyRow {
 pub type Direction = enriched | depleted | neither
 
 // Why a study was refused.
-pub type StudyError = repeated_category(Text) | smallest_over_largest | no_gene_in_universe
+pub type StudyError =
+  | repeated_category(Text)
+  | smallest_over_largest
+  | no_gene_in_universe
+  | no_category_gene_in_universe
 
 pub StudyError is Shown {
   fn text(self) -> Text {
@@ -55,6 +59,8 @@ pub StudyError is Shown {
       :smallest_over_largest => "the smallest category size is over the largest"
       :no_gene_in_universe =>
         "no gene of the list is in the universe, so they may use different kinds of identifier"
+      :no_category_gene_in_universe =>
+        "no gene of any category is in the universe, so they may use different kinds of identifier"
     }
   }
 }

@@ -209,6 +209,48 @@ test "an empty name doesn't excuse a list with no gene in the universe" {
   ) fails :no_gene_in_universe
 }
 
+fn upper_categories(more: [Text] = []) -> List<Category> {
+  usual_categories(more).map(each => category(each.name, upper(each.genes)))
+}
+
+test "a study is refused if no gene that its categories name is in the universe" {
+  expect usual_study(upper_categories(), smallest: each(0, 7)) fails :no_category_gene_in_universe
+  expect usual_study(
+    upper_categories() + [category("none", [])]
+  ) fails :no_category_gene_in_universe
+  expect usual_study(upper_categories([""]), span(1, 20) + [""]) fails :no_category_gene_in_universe
+  expect "{fisher.StudyError.no_category_gene_in_universe}"
+    == "no gene of any category is in the universe, so they may use different kinds of identifier"
+}
+
+test "every other reason to refuse a study comes before that" {
+  (categories, cutoff) = (upper_categories(), Probability.one())
+  expect usual_study(categories, list: upper(span(1, 10))) fails :no_gene_in_universe
+  expect usual_study(categories + categories) fails :repeated_category("up")
+  expect fisher.study(
+    span(1, 20),
+    span(1, 10),
+    categories,
+    cutoff,
+    :two_sided,
+    5,
+    4,
+  ) fails :smallest_over_largest
+}
+
+test "one category with the wrong kind of identifier is only untested" {
+  study = usual_study([category("up", span(1, 6)), category("down", upper(span(11, 16)))])
+  expect study.rows.map(numbers) == ["1 up 6 4 / 0 10 7/646 7/646 true 2/1 enriched"]
+  expect untested(study) == ["down 0"]
+}
+
+test "a study isn't refused for categories that are too small, or that name no gene" {
+  expect usual_study(usual_categories(), smallest: 7).rows.is_empty()
+  expect usual_study([]).rows.is_empty()
+  study = usual_study([category("none", []), category("blank", [""])])
+  expect study.rows.is_empty() and untested(study) == ["none 0", "blank 0"]
+}
+
 fn few_shared(
   smallest_overlap: Size,
   smallest: Size = 0,
