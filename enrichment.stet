@@ -83,9 +83,11 @@ pub fn study(
 ) -> Study fails StudyError {
   spec has_repeat = not categories.all_distinct(category => category.name)
   spec has_crossed_limits = largest is some(most) and smallest > most
+  spec list_misses_universe = not any gene in list { has_gene(universe, gene) }
+  spec has_earlier_reason = has_repeat or has_crossed_limits or list_misses_universe
 
-  claim fails
-    == (has_repeat or has_crossed_limits or not any gene in list { has_gene(universe, gene) })
+  claim fails == (has_earlier_reason or miss_universe(categories, universe))
+  claim (fails :no_category_gene_in_universe) == (fails and not has_earlier_reason)
 
   // The rows are what's left of a ranking of every tested category.
   claim if succeeds {

@@ -136,6 +136,29 @@ pub proof fn the_list_picks_no_tests(
   }
 }
 
+// If any category names a gene, a study that isn't refused has counted one. So gene sets that match
+// nothing can't look like a study that found nothing.
+pub proof fn no_study_is_of_unmatched_genes(
+  universe: [Str],
+  list: [Str],
+  categories: [Category],
+  cutoff: Probability,
+  alternative: Alternative,
+  smallest: Size,
+  largest: Size?,
+  smallest_overlap: Size,
+) {
+  require any category in categories {
+    any name in category.genes { name != "" }
+  }
+
+  claim if fisher.study(
+    universe, list, categories, cutoff, alternative, smallest, largest, smallest_overlap,
+  ) returns _ {
+    any category in categories { genes.measured_count(universe, category.genes) > 0 }
+  }
+}
+
 // A smallest overlap is like stripping rows out by hand. Those that stay have the numbers that they
 // have without it, so it can't make a finding look more significant.
 pub proof fn leaving_out_changes_no_row(

@@ -1,6 +1,16 @@
 // What a study's result is, in terms of the names that were given. Only claims use this.
 part of fisher
 
+// Whether the categories name at least one gene, and none of those genes is in the universe.
+pub spec fn miss_universe(categories: [Category], universe: [Str]) -> Bool {
+  (any category in categories {
+    any name in category.genes { name != "" }
+  })
+    and every category in categories {
+      every name in category.genes { not has_gene(universe, name) }
+    }
+}
+
 // Whether a category is tested. The gene list has no part in it.
 pub spec fn Category.is_tested(self, universe: [Str], smallest: Int, largest: Size?) -> Bool {
   size = measured_count(universe, @genes)

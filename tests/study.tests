@@ -322,7 +322,7 @@ test "a row keeps its rank and its adjusted p-value when a better one is left ou
 type Gene = Int where 0 <= it <= 11
 type Limit = Int where 0 <= it <= 6
 
-// g0 is always measured and in the list, so that the study isn't refused.
+// g0 is always measured and in the list, so that the list isn't refused.
 fn with_g0(genes: [Gene]) -> List<Text> { named(genes) + ["g0"] }
 
 fn named(genes: [Gene]) -> List<Text> { genes.map(gene => "g{gene}") }
@@ -335,6 +335,12 @@ fn once_each(genes: [Text]) -> List<Text> {
   var found = List<Text>()
   for gene in genes { found.push_unique(gene) }
   found
+}
+
+// Whether the categories name some genes, and none that was measured.
+fn are_unmeasured(categories: [Category], universe: [Text]) -> Bool {
+  genes = categories.flat_map(each => each.genes)
+  not genes.is_empty() and not genes.any(gene => universe.has(gene))
 }
 
 test "a study agrees with one that puts each gene in its cell by hand" (
@@ -350,6 +356,13 @@ test "a study agrees with one that puts each gene in its cell by hand" (
   largest = width.map(more => Size(smallest + more))
   cutoff = Probability.parse("0.6")
   least = each(0, smallest_overlap)
+  if are_unmeasured(categories, universe) {
+    expect fisher.study(
+      universe, list, categories, cutoff, alternative, smallest, largest, least,
+    ) fails :no_category_gene_in_universe
+    return
+  }
+
   study = fisher.study(universe, list, categories, cutoff, alternative, smallest, largest, least)
   expect study.dropped == once_each(list).filter(gene => not universe.has(gene))
 
@@ -397,6 +410,20 @@ test "every category is in the result once, and leaving some out changes no othe
 ) {
   (universe, list, categories) = (with_g0(measured), with_g0(listed), numbered(sets))
   cutoff = Probability.parse("0.6")
+  if are_unmeasured(categories, universe) {
+    expect fisher.study(
+      universe,
+      list,
+      categories,
+      cutoff,
+      alternative,
+      0,
+      5,
+      least,
+    ) fails :no_category_gene_in_universe
+    return
+  }
+
   whole = fisher.study(universe, list, categories, cutoff, alternative, 0, 5)
   study = fisher.study(universe, list, categories, cutoff, alternative, 0, 5, least)
   expect study.rows.map(numbers) == whole.rows.filter(row => row.shared.size >= least).map(numbers)
@@ -427,6 +454,20 @@ test "repeating or reordering genes changes no number" (
   cutoff = Probability.parse("0.6")
   (same_universe, same_list) = (jumbled(universe, seed), jumbled(list, seed))
   least = each(0, smallest_overlap)
+  if are_unmeasured(categories, universe) {
+    expect fisher.study(
+      same_universe,
+      same_list,
+      others,
+      cutoff,
+      :two_sided,
+      0,
+      5,
+      least,
+    ) fails :no_category_gene_in_universe
+    return
+  }
+
   first = fisher.study(universe, list, categories, cutoff, :two_sided, 0, 5, least)
   second = fisher.study(same_universe, same_list, others, cutoff, :two_sided, 0, 5, least)
   expect first.rows.map(numbers) == second.rows.map(numbers) and first.untested == second.untested
