@@ -35,6 +35,7 @@ huge one-sided tests.
 16. A program that adds the package can be released, whichever calls it makes.
 17. Line endings, spaces at the ends of a field of gene set text, and empty gene names never change
     a study's result.
+18. A study whose categories name genes, none of them in the universe, is always refused.
 
 ## Other rules
 - A table with an empty row or column is the only one with its margins, so its p-value is 1.
@@ -42,9 +43,11 @@ huge one-sided tests.
 - A probability in a string has six significant digits, as in `4.85714e-1`.
 - `parse` takes no sign, space or percent. It refuses a number with over 5,000 digits, or an exponent
   beyond 5,000, unless the caller raises `max_digits`.
-- A study that tests nothing, or leaves out all that it tests, has no rows, and isn't refused.
-- If a study could be refused for several reasons, a repeated name comes first, and then crossed
-  limits. The name that's given is the first to be repeated, even if that category isn't tested.
+- A study that tests nothing, or leaves out all that it tests, has no rows, and isn't refused
+  for that.
+- If a study could be refused for several reasons, a repeated name comes first, then crossed limits,
+  then the list's genes and then the categories'. The name that's given is the first to be repeated,
+  even if that category isn't tested.
 - In gene set text, a line has a name, a description that's ignored and then any genes, separated by
   tabs. Empty lines and empty gene fields are ignored, but a line with a tab isn't empty. A byte
   order mark isn't trimmed. A refused line's number counts from 1, empty lines included.

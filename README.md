@@ -106,8 +106,15 @@ shares fewer genes than that with the list has no row, and is listed in `left_ou
 | `row.fold` | (overlap / list size) / (category size / universe size), as an exact `Fraction`. It has a probability's `fraction`, `decimal` and `scientific`, and can go in a string. |
 | `row.direction` | `:enriched`, `:depleted` or `:neither`, as the fold is over 1, under it or exactly 1. |
 
-A study fails with a `StudyError`: `:repeated_category(name)`, `:smallest_over_largest` or
-`:no_gene_in_universe`. The last usually means the wrong kind of identifier.
+A study fails with a `StudyError`, which is the first of these that applies. The last two usually
+mean the wrong kind of identifier.
+
+| Reason | When |
+|-|-|
+| `:repeated_category(name)` | Two categories have the same name. |
+| `:smallest_over_largest` | The smallest size is over the largest. |
+| `:no_gene_in_universe` | No gene of the list is in the universe. |
+| `:no_category_gene_in_universe` | The categories name at least one gene, and none of those is in the universe. Size limits and the smallest overlap play no part in that. |
 
 ### Gene set text
 A line ends at a line feed, at a carriage return, or at a carriage return and then a line feed, which
@@ -176,7 +183,8 @@ from 1. Tied tests share a rank, but each has its own place.
 **Studies.** study_definition.stet says what a result is, in terms of the names that `study` is
 given, and counts no empty name as a gene. Reading those names with `parse_gmt` is only tested.
 - A study is refused exactly when two categories have the same name, the smallest size is over the
-  largest, or no gene of the list is in the universe.
+  largest, no gene of the list is in the universe, or the categories name genes and none of those is
+  in the universe. It gives that last reason exactly when it's the only one.
 - A category is tested exactly when the number of its genes in the universe is over 0 and within the
   size limits. The rest are listed with that number, in order. Which are tested never depends on the
   list.
@@ -221,7 +229,8 @@ Only a bug could break one of these, and the call would then panic.
 - That the two checks above always pass.
 - That p-values near 1 are ranked about as fast as others, and that a batch's costly tables are
   shared among the cores. test/speed.stet times both.
-- Which error `parse` or `study` gives for what it refuses, and the wording of the messages.
+- Which error `parse` gives, which of its first three reasons `study` gives, and the wording of the
+  messages.
 - What `parse_gmt` reads and refuses.
 - The order of a study's shared and dropped genes, and how long a study takes. Generated studies are
   compared with counting by hand, and test/real_study.stet compares three of the usual size with

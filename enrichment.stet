@@ -143,6 +143,10 @@ pub fn study(
   gene_list = GeneList.new(universe, list)
   proof gene_list.sizes_are_counts(universe, list)
   if gene_list.size() == 0 { fail :no_gene_in_universe }
+  if categories.any(category => genes.names_a_gene(category.genes))
+      and not categories.any(category => gene_list.measures_any(category.genes)) {
+    fail :no_category_gene_in_universe
+  }
 
   var tested = List<Counted>(), untested = List<Untested>(), left_out = List<LeftOut>()
   for index, category in categories {

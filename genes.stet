@@ -74,6 +74,11 @@ pub fn GeneList.size(self) -> Size { @listed.size }
 
 pub fn GeneList.universe_size(self) -> Size { @universe.size }
 
+// Whether any of the category's genes is in the universe.
+pub fn GeneList.measures_any(self, category: [Text]) -> Bool {
+  category.any(gene => @universe.has(gene))
+}
+
 // The time goes by the size of the category, and not that of the list or the universe.
 pub fn GeneList.overlap(self, category: [Text]) -> Overlap {
   claim @has_overlap(category, result)
@@ -82,6 +87,8 @@ pub fn GeneList.overlap(self, category: [Text]) -> Overlap {
   proof size_is_count(members.keys(), @universe.keys(), gene => category.has(gene))
   Overlap { category_size: members.size, shared: @listed.intersection(members).into_list() }
 }
+
+pub fn names_a_gene(names: [Text]) -> Bool { names.any(name => not name.is_empty()) }
 
 fn genes_among(names: [Str]) -> Set<Text> {
   claim every name in names { name == "" or result.has(name) }
