@@ -1,15 +1,7 @@
 # Notes
 
 ## Open questions
-- Is a category that's left out for sharing too few genes still a test? The ticket doesn't say. Here
-  it is, and only its row goes, since rule 12 forbids choosing the tests by the list. Correcting for
-  just the rows that stay would pass findings that the cutoff doesn't support.
-- Should the rows that stay be numbered again? Here they keep their ranks among all the tests, as
-  they do when the others are stripped out by hand, so the first row's rank may be over 1.
-
-The owner settled four others as they stood: Benjamini and Hochberg's procedure with a p-value on
-its threshold passing, two-sided by default, no limit on a table's size, and no other method for
-huge one-sided tests.
+None.
 
 ## Rules that must always hold
 1. A p-value is the exact fraction, however small it is. It's never 0, and never more than 1.

@@ -231,7 +231,10 @@ Only a bug could break one of these, and the call would then panic.
   shared among the cores. test/speed.stet times both.
 - Which error `parse` gives, which of its first three reasons `study` gives, and the wording of the
   messages.
-- What `parse_gmt` reads and refuses.
+- What `parse_gmt` reads and refuses, and so that line endings and spaces don't change a study.
+- That a program which adds the package can be released. The scripts test/release_*.sh release both
+  examples above and a program that makes every call. They also refuse any proof that's saved in
+  proofs/found/, since callers don't get that folder. If one appears, give that proof more steps.
 - The order of a study's shared and dropped genes, and how long a study takes. Generated studies are
   compared with counting by hand, and test/real_study.stet compares three of the usual size with
   answers from Python.
