@@ -247,6 +247,8 @@ proof fn shifting_divides(word: u64, bits: Size) {
   claim word / power(2, bits) == if bits < 64 { word >> bits } else { 0 }
 
   big.power_of_two_is_shift(min(bits, 64))
+
+  // From 64 bits on, the divisor is over any word.
   big.power_of_two_is_monotonic(min(bits, 64), bits)
 }
 

@@ -174,6 +174,7 @@ fn in_order(p_values: [Probability]) -> List<Ranked> {
       every j in 0..i { not rows[i].p_value.is_below(rows[j].p_value) }
     }
 
+    // A row's rank is settled as soon as it's pushed.
     invariant has_exact_ranks(rows), keeps_ties_in_order(rows)
 
     p_value = p_values[index]

@@ -230,6 +230,7 @@ pub proof fn Urn.peak_includes_all(self, hits: Int) {
 
   claim @no_likelier(hits) == @all_ways()
 
+  // The neighbor below is the mirror's neighbor above.
   @ways_mirror(hits - 1)
   prove every other in 0..@drawn + 1 { @ways(other) <= @ways(hits) } by {
     @has_one_peak(hits, hits + 1, other)
@@ -261,6 +262,7 @@ pub proof fn Urn.tails_are_no_likelier(self, hits: Int) {
 
   claim mirror.ways_in(0, far) + mirror.ways_in(near, @drawn + 1) == @no_likelier(hits)
 
+  // The mirror has the same ways, for the observed table and for its neighbor.
   @ways_mirror(hits)
   @ways_mirror(hits + 1)
   prove every other in 0..@drawn + 1 {

@@ -279,6 +279,7 @@ proof fn same_names_count_once<T: Exact>(
 
   claim xs.count(x => name_of(x) == name) == Int(has_name(categories, name))
 
+  // Its names are distinct, since the categories' are.
   counts_once(xs, name_of, name)
 }
 

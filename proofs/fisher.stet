@@ -36,7 +36,6 @@ proof fn ways_by_factorials(urn: Urn, hits: Int) {
 
   counting.combinations_by_factorials(urn.marked, hits)
   counting.combinations_by_factorials(urn.unmarked, misses)
-  counting.combinations_by_factorials(urn.marked + urn.unmarked, urn.marked)
   prove urn.ways(hits) == combinations(urn.marked, hits) * combinations(urn.unmarked, misses)
 }
 
@@ -168,5 +167,6 @@ proof fn same_denominator(p: Probability, q: Probability, p_top: Int, q_top: Int
 
   claim p.is_below(q) == (p_top < q_top)
 
+  // Cross-multiplied, each side is its top times both denominators.
   counting.cancel_factor(p_top, q_top, p.denominator.value() * q.denominator.value())
 }

@@ -47,16 +47,15 @@ pub proof fn GeneList.sizes_are_counts(self, universe: [Str], list: [Str]) {
   claim @universe_size() == once_each(universe).size, @size() == measured_count(universe, list)
   claim (@size() > 0) == any gene in list { has_gene(universe, gene) }
 
+  // The set's keys are the universe's genes, so either can be counted.
   @keys_are_measured(universe, list)
-
-  // Without these three steps, the search is long.
-  prove @listed.keys().all_distinct(gene => gene)
-  prove every gene in @listed.keys() { @universe.keys().has(gene) and list.has(gene) }
-  prove every gene in @universe.keys() { not list.has(gene) or @listed.keys().has(gene) }
   same_names_same_size(@universe.keys(), once_each(universe))
   same_names_same_count(@universe.keys(), once_each(universe), gene => list.has(gene))
+
+  // Saying this first keeps the search short.
+  prove @listed.keys().all_distinct(gene => gene)
+  prove every gene in @universe.keys() { not list.has(gene) or @listed.keys().has(gene) }
   size_is_count(@listed.keys(), @universe.keys(), gene => list.has(gene))
-  prove every gene in list { not has_gene(universe, gene) or @listed.has(gene) }
 }
 
 pub proof fn GeneList.overlap_is_counts(
@@ -131,6 +130,8 @@ pub proof fn counts_go_by_names(
   same_names_same_count(xs, ys, gene => list.has(gene) and category.has(gene))
   same_test_same_count(ys, gene => list.has(gene), gene => same_list.has(gene))
   same_test_same_count(ys, gene => category.has(gene), gene => same_category.has(gene))
+
+  // The shared genes go the same way as the list's and the category's.
   same_test_same_count(
     ys,
     gene => list.has(gene) and category.has(gene),

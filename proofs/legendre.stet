@@ -70,7 +70,6 @@ proof fn without_least_factor(n: Int, limit: Int) {
     == part_of_number(n / least, limit) * if least < limit { least } else { 1 }
 
   least_factor_is_prime(n)
-  prove n == n / least * least and n / least > 0
   if limit > 2 {
     without_least_factor(n, limit - 1)
     spec prime = limit - 1

@@ -72,6 +72,7 @@ proof fn padding_keeps_value(n: Int, width: Int) {
   claim padded.size == max(decimal(n).size, width)
   claim are_digits(padded) and value_of_digits(padded, 10) == n
 
+  // The digits after the padding stand for n.
   decimal_is_digits(n)
   digits_are_characters(decimal(n))
   spec zeros = repeated_byte('0', max(width - decimal(n).size, 0))
@@ -177,7 +178,10 @@ proof fn rounding_when_shifted(top: Int, bottom: Int, shift: Int, significant: I
   claim nearest(top * power(10, shift + significant - 1), bottom) == nearest(shifted * unit, bottom)
   claim unit <= nearest(shifted * unit, bottom) <= power(10, significant)
 
+  // The shift finds the first digit.
   first_place_is(top, bottom, shift)
+
+  // Shifting by that and then by the other digits is one shift by both.
   big.exponents_add(10, shift, significant - 1)
 }
 
