@@ -117,6 +117,11 @@ mean the wrong kind of identifier.
 | `:no_category_gene_in_universe` | The categories name at least one gene, and none of those is in the universe. Size limits and the smallest overlap play no part in that. |
 
 ### Gene set text
+`parse_gmt` reads one category from each line. A line has the category's name, a description that's
+ignored and then any number of genes, all separated by tabs. Empty lines and empty gene fields are
+ignored, but a line with a tab isn't empty. A line with no tab or with an empty name is refused with
+a `GmtError`, whose `line` counts from 1 and includes the empty lines.
+
 A line ends at a line feed, at a carriage return, or at a carriage return and then a line feed, which
 is one ending. Endings may be mixed, and a refused line's number counts them all.
 
