@@ -115,6 +115,10 @@ test "a batch gives each table's own p-value" {
   expect p_values(tables, :greater).map(p => p.fraction()) == ["17/70", "1/1"]
 }
 
+test "a batch of no tables has no p-values" {
+  expect p_values([], each(Alternative.all)).is_empty()
+}
+
 test "a batch of cheap and costly tables stays in order" {
   tables = List.filled_by(300, i => counts(i % 7 * 5, i, 300 - i, i % 11))
   alternative = each(Alternative.all)

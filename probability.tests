@@ -180,6 +180,13 @@ test "what's written reads back, within half of its last digit" (a: u32, b: u32,
   }
 }
 
+fn refusal(text: Str) -> Text {
+  _ = Probability.parse(text) catch e { return "{e}" }
+  "accepted"
+}
+
+expect refusal("5%") == "a probability has to be written like 0.05, 5e-8 or 1/20"
+expect refusal("3/2") == "a probability has to be from 0 to 1"
 expect "{ParseError.too_long(9)}".ends_with("limited by max_digits, 9")
 
 fn fraction_of(numerator: Int, denominator: Int) -> Fraction {

@@ -39,7 +39,13 @@ test "a refused line's number counts every kind of ending, and CR LF as one" {
   expect parse_gmt("A\tx\r\r\nB") fails GmtError { line: 3, problem: :no_tab }
 }
 
+fn refusal(text: Str) -> Text {
+  _ = parse_gmt(text) catch e { return "{e}" }
+  "accepted"
+}
+
 expect "{GmtError { line: 3, problem: :no_tab }}" == "line 3 of the gene sets has no tab"
+expect refusal("A\tx\n\tx") == "line 2 of the gene sets has an empty name"
 
 type Spaces = Int where 0 <= it <= 3
 

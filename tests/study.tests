@@ -63,6 +63,23 @@ test "a study can test for enrichment alone" {
   ]
 }
 
+test "a study can test for depletion alone, and a row's direction still follows its fold" {
+  rows = Setup { alternative: :less }.run().rows
+  expect rows.map(numbers) == [
+    "1 down 0 10 / 6 4 7/1292 7/646 true 0/1 depleted",
+    "2 up 6 4 / 0 10 1/1 1/1 false 2/1 enriched",
+  ]
+  expect rows.map(row => row.index) == [1, 0]
+}
+
+test "a list of the whole universe passes only a cutoff of 1" {
+  (cutoff, passes) = each(("0.05", false), ("1", true))
+  expect Setup { list: span(1, 20), cutoff }.run().rows.map(numbers) == [
+    "1 up 6 14 / 0 0 1/1 1/1 {passes} 1/1 neither",
+    "1 down 6 14 / 0 0 1/1 1/1 {passes} 1/1 neither",
+  ]
+}
+
 test "a study of 20,000 genes has exact tiny p-values, and ties in the order given" {
   rows = Setup {
     universe: span(1, 20_000),
@@ -208,6 +225,30 @@ test "a name that's given to a study directly isn't trimmed" {
   expect_usual_result(study, dropped: ["g11 "])
 }
 
+test "text with no descriptions loses each category's first gene" {
+  expect from_text(usual_text().replace("about\t", "")).run().rows.map(numbers) == [
+    "1 up 5 5 / 0 10 21/646 21/646 true 2/1 enriched",
+    "1 down 0 10 / 5 5 21/646 21/646 true 0/1 depleted",
+  ]
+}
+
+test "two lines with no ending between them make one category" {
+  expect from_text(usual_text().replace("\ndown", "down")).run().rows.map(numbers)
+    == ["1 up 5 5 / 6 4 1/1 1/1 false 10/11 depleted"]
+}
+
+test "a # doesn't begin a comment" {
+  expect from_text("#{usual_text()}").run().rows.map(numbers)
+    == [up_row.replace("up", "#up"), down_row]
+}
+
+test "a byte order mark stays in the first name, and hides a repeat of it" {
+  text = usual_text() + usual_text().lines()[0] + "\n"
+  expect from_text(text).run() fails :repeated_category("up")
+  expect from_text("\u{feff}{text}").run().rows.map(numbers)
+    == [up_row.replace("up", "\u{feff}up"), down_row, up_row]
+}
+
 // Refusals
 
 fn untidy_with(extra: Category) -> Setup {
@@ -261,6 +302,21 @@ test "a study isn't refused for categories that are too small, or that name no g
   expect Setup { categories: [] }.run().rows.is_empty()
   study = Setup { categories: [category("none", []), category("blank", [""])] }.run()
   expect study.rows.is_empty() and untested(study) == ["none 0", "blank 0"]
+}
+
+fn refusal(setup: Setup) -> Text {
+  _ = setup.run() catch e { return "{e}" }
+  "accepted"
+}
+
+test "a study is refused for a repeated name first, then for its limits and then for its list" {
+  categories = names("A B B A").map(name => category(name, ["g1"]))
+  setup = Setup { list: ["G1"], categories, smallest: 5, largest: 4 }
+  expect refusal(setup) == "two categories are named \"B\""
+  expect refusal(Setup { ..setup, categories: categories[..2] })
+    == "the smallest category size is over the largest"
+  expect refusal(Setup { list: ["G1"], categories: categories[..2] })
+    == "no gene of the list is in the universe, so they may use different kinds of identifier"
 }
 
 test "categories with no gene in the universe are the last reason to refuse a study" {
