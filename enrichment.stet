@@ -65,6 +65,18 @@ pub StudyError is Shown {
   }
 }
 
+// The arguments of one call of `study`.
+internal data StudyInputs {
+  universe: [Str],
+  list: [Str],
+  categories: [Category],
+  cutoff: read Probability,
+  alternative: Alternative,
+  smallest: Size,
+  largest: Size?,
+  smallest_overlap: Size,
+}
+
 // Tests `list` against each category, ranks the tests and applies the false discovery cutoff.
 // `universe` is the genes that were measured, and any other is dropped before anything is counted.
 // Names match exactly, a repeated gene counts once, and an empty name is no gene. A category is
@@ -81,6 +93,17 @@ pub fn study(
   largest: Size? = none,
   smallest_overlap: Size = 0,
 ) -> Study fails StudyError {
+  spec given = StudyInputs {
+    universe,
+    list,
+    categories,
+    cutoff,
+    alternative,
+    smallest,
+    largest,
+    smallest_overlap,
+  }
+
   spec has_repeat = not categories.all_distinct(category => category.name)
   spec has_crossed_limits = largest is some(most) and smallest > most
   spec list_misses_universe = not any gene in list { has_gene(universe, gene) }
@@ -89,48 +112,20 @@ pub fn study(
   claim fails == (has_earlier_reason or miss_universe(categories, universe))
   claim (fails :no_category_gene_in_universe) == (fails and not has_earlier_reason)
 
-  // The rows are what's left of a ranking of every tested category.
-  claim if succeeds {
-    any whole: List<StudyRow> {
-      ranks_every_test(whole, universe, list, categories, cutoff, alternative, smallest, largest)
-        and identical(result.rows, sharing_at_least(whole, smallest_overlap))
-    }
-  }
-
+  claim if succeeds { are_rows_for(result.rows, given) }
   claim if succeeds and smallest_overlap == 0 {
-    has_row_for_each(result.rows, categories, universe, smallest, largest)
+    has_row_for_each(result.rows, given)
       and are_ranked(result.rows, cutoff)
       and result.left_out.is_empty()
   }
 
+  claim if succeeds { are_exact(result.rows, given) }
   claim if succeeds {
-    are_exact(result.rows, categories, universe, list, alternative)
+    every row in result.rows { categories[row.index].overlap(given) >= smallest_overlap }
   }
 
-  claim if succeeds {
-    every row in result.rows {
-      shared_count(universe, list, categories[row.index].genes) >= smallest_overlap
-    }
-  }
-
-  claim if succeeds {
-    lists_overlaps(
-      result.left_out,
-      categories.filter(
-        category => category.is_left_out(universe, list, smallest, largest, smallest_overlap)
-      ),
-      universe,
-      list,
-    )
-  }
-
-  claim if succeeds {
-    lists_sizes(
-      result.untested,
-      categories.filter(category => not category.is_tested(universe, smallest, largest)),
-      universe,
-    )
-  }
+  claim if succeeds { lists_left_out(result.left_out, given) }
+  claim if succeeds { lists_untested(result.untested, given) }
 
   claim if succeeds {
     result.dropped.all_distinct(gene => gene) and every gene: Text {
@@ -150,17 +145,15 @@ pub fn study(
 
   var tested = List<Counted>(), untested = List<Untested>(), left_out = List<LeftOut>()
   for index, category in categories {
-    invariant tested.size
-      == categories[..index].count(each => each.is_tested(universe, smallest, largest))
+    invariant tested.size == categories[..index].count(each => each.is_tested(given))
     invariant every counted in tested {
       counted.index < index
-        and categories[counted.index].is_tested(universe, smallest, largest)
+        and categories[counted.index].is_tested(given)
         and counted.is_for(categories[counted.index], universe, list)
     }
 
     invariant every i in 0..index {
-      not categories[i].is_tested(universe, smallest, largest)
-        or any counted in tested { counted.index == i }
+      not categories[i].is_tested(given) or any counted in tested { counted.index == i }
     }
 
     overlap = gene_list.overlap(category.genes)
@@ -181,8 +174,8 @@ pub fn study(
   // tend to have small p-values, and then correct them for too few tests.
   var rows = ranked_rows(tested, alternative, cutoff)
   spec whole = rows
-  prove has_row_for_each(whole, categories, universe, smallest, largest)
-  prove are_exact(whole, categories, universe, list, alternative)
+  prove has_row_for_each(whole, given)
+  prove are_exact(whole, given)
   rows.retain(row => row.table.a >= smallest_overlap)
   prove identical(rows, sharing_at_least(whole, smallest_overlap))
   Study { rows, dropped: gene_list.dropped, untested, left_out }

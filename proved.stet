@@ -1,6 +1,6 @@
 // Laws that the package keeps. This file is only here for its proofs.
-import ./fisher { Alternative, Category, Probability, StudyRow, Table }
-import ./genes { are_same_genes }
+import ./fisher { Probability, Study, StudyInputs, Table }
+import ./genes
 import ./probability
 import ./ranking { meets_threshold }
 
@@ -111,24 +111,27 @@ pub proof fn adjusting_flatters_no_test(
   }
 }
 
+// The call that the laws below are about.
+fn study_of(given: StudyInputs) -> Study {
+  fisher.study(
+    given.universe, given.list, given.categories, given.cutoff, given.alternative, given.smallest,
+    given.largest, given.smallest_overlap,
+  )
+}
+
+// The same call with no smallest overlap given.
+fn whole_study_of(given: StudyInputs) -> Study {
+  fisher.study(
+    given.universe, given.list, given.categories, given.cutoff, given.alternative, given.smallest,
+    given.largest,
+  )
+}
+
 // Whatever the list is, the same categories are tested, so none can be chosen for its overlap. This
-// has no smallest overlap, so that each has a row. The next law says that one changes no number.
-pub proof fn the_list_picks_no_tests(
-  universe: [Str],
-  list: [Str],
-  other_list: [Str],
-  categories: [Category],
-  cutoff: Probability,
-  alternative: Alternative,
-  smallest: Size,
-  largest: Size?,
-) {
-  claim if fisher.study(
-    universe, list, categories, cutoff, alternative, smallest, largest,
-  ) returns a {
-    if fisher.study(
-      universe, other_list, categories, cutoff, alternative, smallest, largest,
-    ) returns b {
+// has no smallest overlap, so that each has a row. `leaving_out_changes_no_row` covers the rest.
+pub proof fn the_list_picks_no_tests(given: StudyInputs, other_list: [Str]) {
+  claim if whole_study_of(given) returns a {
+    if whole_study_of(StudyInputs { ..given, list: other_list }) returns b {
       a.rows.size == b.rows.size and a.untested == b.untested and every row in a.rows {
         any other in b.rows { other.index == row.index }
       }
@@ -138,175 +141,54 @@ pub proof fn the_list_picks_no_tests(
 
 // If any category names a gene, a study that isn't refused has counted one. So gene sets that match
 // nothing can't look like a study that found nothing.
-pub proof fn no_study_is_of_unmatched_genes(
-  universe: [Str],
-  list: [Str],
-  categories: [Category],
-  cutoff: Probability,
-  alternative: Alternative,
-  smallest: Size,
-  largest: Size?,
-  smallest_overlap: Size,
-) {
-  require any category in categories {
+pub proof fn no_study_is_of_unmatched_genes(given: StudyInputs) {
+  require any category in given.categories {
     any name in category.genes { name != "" }
   }
 
-  claim if fisher.study(
-    universe, list, categories, cutoff, alternative, smallest, largest, smallest_overlap,
-  ) returns _ {
-    any category in categories { genes.measured_count(universe, category.genes) > 0 }
+  claim if study_of(given) returns _ {
+    any category in given.categories { genes.measured_count(given.universe, category.genes) > 0 }
   }
 }
 
 // A smallest overlap is like stripping rows out by hand. Those that stay have the numbers that they
 // have without it, so it can't make a finding look more significant.
-pub proof fn leaving_out_changes_no_row(
-  universe: [Str],
-  list: [Str],
-  categories: [Category],
-  cutoff: Probability,
-  alternative: Alternative,
-  smallest: Size,
-  largest: Size?,
-  smallest_overlap: Size,
-) {
-  claim if fisher.study(
-    universe, list, categories, cutoff, alternative, smallest, largest, smallest_overlap,
-  ) returns a {
-    if fisher.study(universe, list, categories, cutoff, alternative, smallest, largest) returns b {
+pub proof fn leaving_out_changes_no_row(given: StudyInputs) {
+  claim if study_of(given) returns a {
+    if whole_study_of(given) returns b {
       a.untested == b.untested
-        and fisher.have_same_numbers(a.rows, fisher.sharing_at_least(b.rows, smallest_overlap))
+        and fisher.have_same_numbers(
+          a.rows,
+          fisher.sharing_at_least(b.rows, given.smallest_overlap),
+        )
     }
   }
 
-  if fisher.study(
-    universe, list, categories, cutoff, alternative, smallest, largest, smallest_overlap,
-  ) returns a {
-    if fisher.study(universe, list, categories, cutoff, alternative, smallest, largest) returns b {
-      prove every whole: List<StudyRow> {
-        if fisher.ranks_every_test(
-          whole, universe, list, categories, cutoff, alternative, smallest, largest,
-        ) and identical(a.rows, fisher.sharing_at_least(whole, smallest_overlap)) {
-          fisher.have_same_numbers(a.rows, fisher.sharing_at_least(b.rows, smallest_overlap))
-        }
-      } by {
-        fisher.rankings_go_by_counts(
-          whole, b.rows, universe, list, categories, universe, list, categories, cutoff,
-          alternative, smallest, largest,
-        )
-        fisher.same_rows_stay(whole, b.rows, smallest_overlap)
-      }
+  if study_of(given) returns a {
+    if whole_study_of(given) returns b {
+      fisher.rows_go_by_counts(a.rows, given, b.rows, StudyInputs { ..given, smallest_overlap: 0 })
     }
   }
 }
 
 // Every category is in the result exactly once, and nothing else is.
-pub proof fn no_category_vanishes(
-  universe: [Str],
-  list: [Str],
-  categories: [Category],
-  cutoff: Probability,
-  alternative: Alternative,
-  smallest: Size,
-  largest: Size?,
-  smallest_overlap: Size,
-) {
-  claim if fisher.study(
-    universe, list, categories, cutoff, alternative, smallest, largest, smallest_overlap,
-  ) returns study {
-    fisher.has_each_once(study, categories)
-  }
+pub proof fn no_category_vanishes(given: StudyInputs) {
+  claim if study_of(given) returns study { fisher.has_each_once(study, given.categories) }
 
-  if fisher.study(
-    universe, list, categories, cutoff, alternative, smallest, largest, smallest_overlap,
-  ) returns study {
-    prove every whole: List<StudyRow> {
-      if fisher.ranks_every_test(
-        whole, universe, list, categories, cutoff, alternative, smallest, largest,
-      ) and identical(study.rows, fisher.sharing_at_least(whole, smallest_overlap)) {
-        fisher.has_each_once(study, categories)
-      }
-    } by {
-      fisher.parts_name_each_once(
-        study, whole, universe, list, categories, alternative, smallest, largest, smallest_overlap,
-      )
-    }
-  }
+  if study_of(given) returns study { fisher.parts_name_each_once(study, given) }
 }
 
 // Repeating or reordering genes, or adding empty names, in the universe, the list or any category,
 // changes no number in any row.
-pub proof fn repeats_and_order_change_nothing(
-  universe: [Str],
-  list: [Str],
-  categories: [Category],
-  same_universe: [Str],
-  same_list: [Str],
-  same_categories: [Category],
-  cutoff: Probability,
-  alternative: Alternative,
-  smallest: Size,
-  largest: Size?,
-  smallest_overlap: Size,
-) {
-  require are_same_genes(universe, same_universe), are_same_genes(list, same_list)
-  require categories.size == same_categories.size,
-    every i in 0..categories.size {
-      are_same_genes(categories[i].genes, same_categories[i].genes)
-    }
+pub proof fn repeats_and_order_change_nothing(given: StudyInputs, same: StudyInputs) {
+  require given.is_reordering_of(same)
 
-  claim if fisher.study(
-    universe, list, categories, cutoff, alternative, smallest, largest, smallest_overlap,
-  ) returns a {
-    if fisher.study(
-      same_universe, same_list, same_categories, cutoff, alternative, smallest, largest,
-      smallest_overlap,
-    ) returns b {
-      fisher.have_same_numbers(a.rows, b.rows)
-    }
+  claim if study_of(given) returns a {
+    if study_of(same) returns b { fisher.have_same_numbers(a.rows, b.rows) }
   }
 
-  prove every i in 0..categories.size {
-    genes.count_alike(
-      universe,
-      list,
-      categories[i].genes,
-      same_universe,
-      same_list,
-      same_categories[i].genes,
-    )
-  } by {
-    genes.counts_go_by_names(
-      universe,
-      list,
-      categories[i].genes,
-      same_universe,
-      same_list,
-      same_categories[i].genes,
-    )
-  }
-
-  prove every whole: List<StudyRow> {
-    every same_whole: List<StudyRow> {
-      if fisher.ranks_every_test(
-        whole, universe, list, categories, cutoff, alternative, smallest, largest,
-      )
-          and fisher.ranks_every_test(
-            same_whole, same_universe, same_list, same_categories, cutoff, alternative, smallest,
-            largest,
-          ) {
-        fisher.have_same_numbers(
-          fisher.sharing_at_least(whole, smallest_overlap),
-          fisher.sharing_at_least(same_whole, smallest_overlap),
-        )
-      }
-    }
-  } by {
-    fisher.rankings_go_by_counts(
-      whole, same_whole, universe, list, categories, same_universe, same_list, same_categories,
-      cutoff, alternative, smallest, largest,
-    )
-    fisher.same_rows_stay(whole, same_whole, smallest_overlap)
+  fisher.reordering_keeps_counts(given, same)
+  if study_of(given) returns a {
+    if study_of(same) returns b { fisher.rows_go_by_counts(a.rows, given, b.rows, same) }
   }
 }

@@ -12,22 +12,32 @@ pub spec fn miss_universe(categories: [Category], universe: [Str]) -> Bool {
 }
 
 // Whether a category is tested. The gene list has no part in it.
-pub spec fn Category.is_tested(self, universe: [Str], smallest: Int, largest: Size?) -> Bool {
-  size = measured_count(universe, @genes)
-  size != 0 and size >= smallest and not (largest is some(most) and size > most)
+internal spec fn Category.is_tested(self, given: StudyInputs) -> Bool {
+  size = measured_count(given.universe, @genes)
+  size != 0 and size >= given.smallest and not (given.largest is some(most) and size > most)
+}
+
+// How many genes of the universe a category shares with the list.
+internal spec fn Category.overlap(self, given: StudyInputs) -> Int {
+  shared_count(given.universe, given.list, @genes)
 }
 
 // Whether a category is tested, but shares too few genes with the list to have a row.
-pub spec fn Category.is_left_out(
-  self,
-  universe: [Str],
-  list: [Str],
-  smallest: Int,
-  largest: Size?,
-  smallest_overlap: Int,
-) -> Bool {
-  @is_tested(universe, smallest, largest)
-    and shared_count(universe, list, @genes) < smallest_overlap
+internal spec fn Category.is_left_out(self, given: StudyInputs) -> Bool {
+  @is_tested(given) and @overlap(given) < given.smallest_overlap
+}
+
+// Whether `rows` are what the smallest overlap leaves of a ranking of every tested category.
+internal spec fn are_rows_for(rows: [StudyRow], given: StudyInputs) -> Bool {
+  any whole: List<StudyRow> {
+    ranks_every_test(whole, given)
+      and identical(rows, sharing_at_least(whole, given.smallest_overlap))
+  }
+}
+
+// Whether these are a study's rows before any is left out.
+internal spec fn ranks_every_test(rows: [StudyRow], given: StudyInputs) -> Bool {
+  has_row_for_each(rows, given) and are_exact(rows, given) and are_ranked(rows, given.cutoff)
 }
 
 // The rows that a smallest overlap leaves, in the same order.
@@ -36,41 +46,32 @@ pub spec fn sharing_at_least(rows: [StudyRow], smallest_overlap: Int) -> [StudyR
 }
 
 // Whether there's one row for each tested category, and none for any other.
-pub spec fn has_row_for_each(
-  rows: [StudyRow],
-  categories: [Category],
-  universe: [Str],
-  smallest: Int,
-  largest: Size?,
-) -> Bool {
-  rows.size == categories.count(category => category.is_tested(universe, smallest, largest))
+internal spec fn has_row_for_each(rows: [StudyRow], given: StudyInputs) -> Bool {
+  categories = given.categories
+  rows.size == categories.count(category => category.is_tested(given))
     and rows.all_distinct(row => row.index)
     and (every row in rows {
-      row.index < categories.size and categories[row.index].is_tested(universe, smallest, largest)
+      row.index < categories.size and categories[row.index].is_tested(given)
     })
     and every index, category in categories {
-      not category.is_tested(universe, smallest, largest) or any row in rows { row.index == index }
+      not category.is_tested(given) or any row in rows { row.index == index }
     }
 }
 
-// Whether `untested` has these categories' names and sizes, in order.
-pub spec fn lists_sizes(untested: [Untested], categories: [Category], universe: [Str]) -> Bool {
+// Whether `untested` has the name and size of each category that isn't tested, in order.
+internal spec fn lists_untested(untested: [Untested], given: StudyInputs) -> Bool {
+  categories = given.categories.filter(category => not category.is_tested(given))
   untested.size == categories.size and every i in 0..untested.size {
     untested[i].name == categories[i].name
-      and untested[i].size == measured_count(universe, categories[i].genes)
+      and untested[i].size == measured_count(given.universe, categories[i].genes)
   }
 }
 
-// Whether `left_out` has these categories' names and numbers of shared genes, in order.
-pub spec fn lists_overlaps(
-  left_out: [LeftOut],
-  categories: [Category],
-  universe: [Str],
-  list: [Str],
-) -> Bool {
+// Whether `left_out` has the name and overlap of each category that's left out, in order.
+internal spec fn lists_left_out(left_out: [LeftOut], given: StudyInputs) -> Bool {
+  categories = given.categories.filter(category => category.is_left_out(given))
   left_out.size == categories.size and every i in 0..left_out.size {
-    left_out[i].name == categories[i].name
-      and left_out[i].overlap == shared_count(universe, list, categories[i].genes)
+    left_out[i].name == categories[i].name and left_out[i].overlap == categories[i].overlap(given)
   }
 }
 
@@ -111,17 +112,11 @@ pub spec fn StudyRow.has_effect_of_table(self) -> Bool {
 
 // Whether each row has its own category's name, table and shared genes, and that table's p-value
 // and effect.
-pub spec fn are_exact(
-  rows: [StudyRow],
-  categories: [Category],
-  universe: [Str],
-  list: [Str],
-  alternative: Alternative,
-) -> Bool {
+internal spec fn are_exact(rows: [StudyRow], given: StudyInputs) -> Bool {
   every row in rows {
-    row.index < categories.size
-      and row.is_for(categories[row.index], universe, list)
-      and row.table.has_p_value(alternative, row.p_value)
+    row.index < given.categories.size
+      and row.is_for(given.categories[row.index], given.universe, given.list)
+      and row.table.has_p_value(given.alternative, row.p_value)
       and row.has_effect_of_table()
   }
 }
@@ -133,22 +128,6 @@ pub spec fn are_ranked(rows: [StudyRow], cutoff: Probability) -> Bool {
     and ranking.has_exact_ranks(tests)
     and ranking.keeps_ties_in_order(tests)
     and ranking.is_adjusted(tests, cutoff)
-}
-
-// Whether these are a study's rows before any is left out.
-pub spec fn ranks_every_test(
-  rows: [StudyRow],
-  universe: [Str],
-  list: [Str],
-  categories: [Category],
-  cutoff: Probability,
-  alternative: Alternative,
-  smallest: Int,
-  largest: Size?,
-) -> Bool {
-  has_row_for_each(rows, categories, universe, smallest, largest)
-    and are_exact(rows, categories, universe, list, alternative)
-    and are_ranked(rows, cutoff)
 }
 
 pub spec fn as_tests(rows: [StudyRow]) -> [Ranked] { rows.map(row => row.as_test()) }
@@ -183,4 +162,25 @@ pub spec fn has_each_once(study: Study, categories: [Category]) -> Bool {
 
 spec fn has_name(categories: [Category], name: Text) -> Bool {
   any category in categories { category.name == name }
+}
+
+// Whether two studies have the same settings, and genes that differ only in their order, their
+// repeats and their empty names.
+internal spec fn StudyInputs.is_reordering_of(self, other: StudyInputs) -> Bool {
+  @tests_as(other)
+    and @smallest_overlap == other.smallest_overlap
+    and genes.are_same_genes(@universe, other.universe)
+    and genes.are_same_genes(@list, other.list)
+    and @categories.size == other.categories.size
+    and every i in 0..@categories.size {
+      genes.are_same_genes(@categories[i].genes, other.categories[i].genes)
+    }
+}
+
+// Whether two studies have the same cutoff, alternative and size limits.
+internal spec fn StudyInputs.tests_as(self, other: StudyInputs) -> Bool {
+  identical(@cutoff, other.cutoff)
+    and @alternative == other.alternative
+    and @smallest == other.smallest
+    and @largest == other.largest
 }

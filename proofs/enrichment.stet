@@ -86,37 +86,68 @@ spec fn follow_from_tables(
   }
 }
 
-// Two studies whose genes give the same counts have the same numbers, before any row is left out.
-internal proof fn rankings_go_by_counts(
-  a: [StudyRow],
-  b: [StudyRow],
-  universe: [Str],
-  list: [Str],
-  categories: [Category],
-  same_universe: [Str],
-  same_list: [Str],
-  same_categories: [Category],
-  cutoff: Probability,
-  alternative: Alternative,
-  smallest: Int,
-  largest: Size?,
-) {
-  require categories.size == same_categories.size,
-    every i in 0..categories.size {
-      genes.count_alike(
-        universe,
-        list,
-        categories[i].genes,
-        same_universe,
-        same_list,
-        same_categories[i].genes,
-      )
-    }
+spec fn StudyInputs.names_for(self, category: Category) -> genes.Names {
+  genes.Names { universe: @universe, list: @list, category: category.genes }
+}
 
-  require ranks_every_test(a, universe, list, categories, cutoff, alternative, smallest, largest)
-  require ranks_every_test(
-    b, same_universe, same_list, same_categories, cutoff, alternative, smallest, largest,
-  )
+// Whether two studies test in the same way, and their genes give the same counts.
+spec fn StudyInputs.counts_as(self, other: StudyInputs) -> Bool {
+  @tests_as(other)
+    and @categories.size == other.categories.size
+    and every i in 0..@categories.size {
+      genes.count_alike(@names_for(@categories[i]), other.names_for(other.categories[i]))
+    }
+}
+
+internal proof fn reordering_keeps_counts(given: StudyInputs, same: StudyInputs) {
+  require given.is_reordering_of(same)
+
+  claim given.counts_as(same)
+
+  prove every i in 0..given.categories.size {
+    genes.count_alike(given.names_for(given.categories[i]), same.names_for(same.categories[i]))
+  } by {
+    genes.counts_go_by_names(
+      given.names_for(given.categories[i]),
+      same.names_for(same.categories[i]),
+    )
+  }
+}
+
+// Two studies that count alike have the same numbers in the rows that both keep.
+internal proof fn rows_go_by_counts(
+  a: [StudyRow],
+  given: StudyInputs,
+  b: [StudyRow],
+  same: StudyInputs,
+) {
+  spec least = given.smallest_overlap
+
+  require given.counts_as(same), are_rows_for(a, given), are_rows_for(b, same)
+
+  claim if same.smallest_overlap == least { have_same_numbers(a, b) }
+  claim if same.smallest_overlap == 0 { have_same_numbers(a, sharing_at_least(b, least)) }
+
+  prove every whole: List<StudyRow> {
+    every same_whole: List<StudyRow> {
+      if ranks_every_test(whole, given) and ranks_every_test(same_whole, same) {
+        have_same_numbers(sharing_at_least(whole, least), sharing_at_least(same_whole, least))
+      }
+    }
+  } by {
+    rankings_go_by_counts(whole, given, same_whole, same)
+    same_rows_stay(whole, same_whole, least)
+  }
+}
+
+// Two studies that count alike have the same numbers, before any row is left out.
+proof fn rankings_go_by_counts(
+  a: [StudyRow],
+  given: StudyInputs,
+  b: [StudyRow],
+  same: StudyInputs,
+) {
+  require given.counts_as(same), ranks_every_test(a, given), ranks_every_test(b, same)
 
   claim have_same_numbers(a, b)
 
@@ -134,10 +165,10 @@ internal proof fn rankings_go_by_counts(
 
   prove has_tables_of(a, b)
   prove has_tables_of(b, a)
-  prove follow_from_tables(a, alternative, cutoff)
-  prove follow_from_tables(b, alternative, cutoff)
+  prove follow_from_tables(a, given.alternative, given.cutoff)
+  prove follow_from_tables(b, given.alternative, given.cutoff)
 
-  rows_go_by_tables(a, b, alternative, cutoff)
+  rows_go_by_tables(a, b, given.alternative, given.cutoff)
 }
 
 // The categories' tables settle every other number in a study.
@@ -158,7 +189,7 @@ proof fn rows_go_by_tables(
   prove every i in 0..a.size { a[i].has_numbers_of(b[i]) } by { effect_goes_by_table(a[i], b[i]) }
 }
 
-internal proof fn same_rows_stay(a: [StudyRow], b: [StudyRow], smallest_overlap: Int) {
+proof fn same_rows_stay(a: [StudyRow], b: [StudyRow], smallest_overlap: Int) {
   require have_same_numbers(a, b)
   decreases a.size
 
@@ -225,39 +256,25 @@ proof fn same_fraction(x: Fraction, y: Fraction, top: Int, bottom: Int) {
 }
 
 // The rows, the left-out categories and the untested ones divide the categories among them.
-internal proof fn parts_name_each_once(
-  study: Study,
-  whole: [StudyRow],
-  universe: [Str],
-  list: [Str],
-  categories: [Category],
-  alternative: Alternative,
-  smallest: Int,
-  largest: Size?,
-  smallest_overlap: Int,
-) {
-  spec kept = categories.filter(
-    category => category.is_tested(universe, smallest, largest)
-      and shared_count(universe, list, category.genes) >= smallest_overlap
-  )
-  spec left_out = categories.filter(
-    category => category.is_left_out(universe, list, smallest, largest, smallest_overlap)
-  )
-  spec untested = categories.filter(category => not category.is_tested(universe, smallest, largest))
+internal proof fn parts_name_each_once(study: Study, given: StudyInputs) {
+  spec categories = given.categories
+  spec kept = with_rows(given)
+  spec left_out = categories.filter(category => category.is_left_out(given))
+  spec untested = categories.filter(category => not category.is_tested(given))
 
-  require categories.all_distinct(category => category.name)
-  require has_row_for_each(whole, categories, universe, smallest, largest)
-  require are_exact(whole, categories, universe, list, alternative)
-  require identical(study.rows, sharing_at_least(whole, smallest_overlap))
-  require lists_overlaps(study.left_out, left_out, universe, list)
-  require lists_sizes(study.untested, untested, universe)
+  require categories.all_distinct(category => category.name), are_rows_for(study.rows, given)
+  require lists_left_out(study.left_out, given), lists_untested(study.untested, given)
 
   claim has_each_once(study, categories)
 
   prove every name: Text { study.times_named(name) == Int(has_name(categories, name)) } by {
-    prove study.rows.count(row => row.name == name) == Int(has_name(kept, name)) by {
-      prove whole.all_distinct(row => row.name)
-      counts_once(study.rows, row => row.name, name)
+    prove every whole: List<StudyRow> {
+      if ranks_every_test(whole, given)
+          and identical(study.rows, sharing_at_least(whole, given.smallest_overlap)) {
+        study.rows.count(row => row.name == name) == Int(has_name(kept, name))
+      }
+    } by {
+      rows_name_each_once(whole, given, name)
     }
 
     same_names_count_once(study.left_out, each => each.name, left_out, name)
@@ -265,6 +282,23 @@ internal proof fn parts_name_each_once(
     prove Int(has_name(kept, name)) + Int(has_name(left_out, name)) + Int(has_name(untested, name))
       == Int(has_name(categories, name))
   }
+}
+
+proof fn rows_name_each_once(whole: [StudyRow], given: StudyInputs, name: Text) {
+  spec rows = sharing_at_least(whole, given.smallest_overlap)
+
+  require given.categories.all_distinct(category => category.name)
+  require has_row_for_each(whole, given), are_exact(whole, given)
+
+  claim rows.count(row => row.name == name) == Int(has_name(with_rows(given), name))
+
+  prove whole.all_distinct(row => row.name)
+  counts_once(rows, row => row.name, name)
+}
+
+// The categories that should have a row.
+spec fn with_rows(given: StudyInputs) -> [Category] {
+  given.categories.filter(category => category.is_tested(given) and not category.is_left_out(given))
 }
 
 // A list that has these categories' names has each of them once.

@@ -95,47 +95,35 @@ pub spec fn are_same_genes(xs: [Str], ys: [Str]) -> Bool {
   (every x in xs { x == "" or ys.has(x) }) and every y in ys { y == "" or xs.has(y) }
 }
 
-pub spec fn count_alike(
-  universe: [Str],
-  list: [Str],
-  category: [Str],
-  same_universe: [Str],
-  same_list: [Str],
-  same_category: [Str],
-) -> Bool {
-  once_each(universe).size == once_each(same_universe).size
-    and measured_count(universe, list) == measured_count(same_universe, same_list)
-    and measured_count(universe, category) == measured_count(same_universe, same_category)
-    and shared_count(universe, list, category)
-      == shared_count(same_universe, same_list, same_category)
+// The names that one table is counted from.
+pub spec data Names { universe: [Str], list: [Str], category: [Str] }
+
+pub spec fn count_alike(a: Names, b: Names) -> Bool {
+  once_each(a.universe).size == once_each(b.universe).size
+    and measured_count(a.universe, a.list) == measured_count(b.universe, b.list)
+    and measured_count(a.universe, a.category) == measured_count(b.universe, b.category)
+    and shared_count(a.universe, a.list, a.category) == shared_count(b.universe, b.list, b.category)
 }
 
-pub proof fn counts_go_by_names(
-  universe: [Str],
-  list: [Str],
-  category: [Str],
-  same_universe: [Str],
-  same_list: [Str],
-  same_category: [Str],
-) {
-  require are_same_genes(universe, same_universe), are_same_genes(list, same_list)
-  require are_same_genes(category, same_category)
+pub proof fn counts_go_by_names(a: Names, b: Names) {
+  require are_same_genes(a.universe, b.universe), are_same_genes(a.list, b.list)
+  require are_same_genes(a.category, b.category)
 
-  claim count_alike(universe, list, category, same_universe, same_list, same_category)
+  claim count_alike(a, b)
 
-  spec (xs, ys) = (once_each(universe), once_each(same_universe))
+  spec (xs, ys) = (once_each(a.universe), once_each(b.universe))
   same_names_same_size(xs, ys)
-  same_names_same_count(xs, ys, gene => list.has(gene))
-  same_names_same_count(xs, ys, gene => category.has(gene))
-  same_names_same_count(xs, ys, gene => list.has(gene) and category.has(gene))
-  same_test_same_count(ys, gene => list.has(gene), gene => same_list.has(gene))
-  same_test_same_count(ys, gene => category.has(gene), gene => same_category.has(gene))
+  same_names_same_count(xs, ys, gene => a.list.has(gene))
+  same_names_same_count(xs, ys, gene => a.category.has(gene))
+  same_names_same_count(xs, ys, gene => a.list.has(gene) and a.category.has(gene))
+  same_test_same_count(ys, gene => a.list.has(gene), gene => b.list.has(gene))
+  same_test_same_count(ys, gene => a.category.has(gene), gene => b.category.has(gene))
 
   // The shared genes go the same way as the list's and the category's.
   same_test_same_count(
     ys,
-    gene => list.has(gene) and category.has(gene),
-    gene => same_list.has(gene) and same_category.has(gene),
+    gene => a.list.has(gene) and a.category.has(gene),
+    gene => b.list.has(gene) and b.category.has(gene),
   )
 }
 
