@@ -189,7 +189,7 @@ from 1. Tied tests share a rank, but each has its own place.
 given, and counts no empty name as a gene. Reading those names with `parse_gmt` is only tested.
 - A study is refused exactly when two categories have the same name, the smallest size is over the
   largest, no gene of the list is in the universe, or the categories name genes and none of those is
-  in the universe. It gives that last reason exactly when it's the only one.
+  in the universe. It gives the first of those reasons that applies.
 - A category is tested exactly when the number of its genes in the universe is over 0 and within the
   size limits. The rest are listed with that number, in order. Which are tested never depends on the
   list.
@@ -234,8 +234,7 @@ Only a bug could break one of these, and the call would then panic.
 - That the two checks above always pass.
 - That p-values near 1 are ranked about as fast as others, and that a batch's costly tables are
   shared among the cores. test/speed.stet times both.
-- Which error `parse` gives, which of its first three reasons `study` gives, and the wording of the
-  messages.
+- Which error `parse` gives, which repeated name `study` gives, and the wording of the messages.
 - What `parse_gmt` reads and refuses, and so that line endings and spaces don't change a study.
 - That a program which adds the package can be released. The scripts test/release_*.sh release both
   examples above and a program that makes every call. They also refuse any proof that's saved in

@@ -104,71 +104,38 @@ pub fn study(
     smallest_overlap,
   }
 
-  spec has_repeat = not categories.all_distinct(category => category.name)
-  spec has_crossed_limits = largest is some(most) and smallest > most
-  spec list_misses_universe = not any gene in list { has_gene(universe, gene) }
-  spec has_earlier_reason = has_repeat or has_crossed_limits or list_misses_universe
+  claim if given.has_repeated_name() {
+    fails :repeated_category(_)
+  } else if given.has_crossed_limits() {
+    fails :smallest_over_largest
+  } else if given.list_misses_universe() {
+    fails :no_gene_in_universe
+  } else if miss_universe(categories, universe) {
+    fails :no_category_gene_in_universe
+  } else {
+    succeeds
+  }
 
-  claim fails == (has_earlier_reason or miss_universe(categories, universe))
-  claim (fails :no_category_gene_in_universe) == (fails and not has_earlier_reason)
-
+  // With the refusals above, these four are the whole promise, one for each field of the result.
+  // study_definition.stet has their terms, and proved.stet has laws that follow from them.
   claim if succeeds { are_rows_for(result.rows, given) }
-  claim if succeeds and smallest_overlap == 0 {
-    has_row_for_each(result.rows, given)
-      and are_ranked(result.rows, cutoff)
-      and result.left_out.is_empty()
-  }
-
-  claim if succeeds { are_exact(result.rows, given) }
-  claim if succeeds {
-    every row in result.rows { categories[row.index].overlap(given) >= smallest_overlap }
-  }
-
-  claim if succeeds { lists_left_out(result.left_out, given) }
+  claim if succeeds { lists_dropped(result.dropped, given) }
   claim if succeeds { lists_untested(result.untested, given) }
+  claim if succeeds { lists_left_out(result.left_out, given) }
 
-  claim if succeeds {
-    result.dropped.all_distinct(gene => gene) and every gene: Text {
-      result.dropped.has(gene) == (has_gene(list, gene) and not universe.has(gene))
-    }
+  inputs = StudyInputs {
+    universe,
+    list,
+    categories,
+    cutoff,
+    alternative,
+    smallest,
+    largest,
+    smallest_overlap,
   }
 
-  if repeated_name(categories) is some(name) { fail :repeated_category(name) }
-  if largest is some(most) and smallest > most { fail :smallest_over_largest }
-  gene_list = GeneList.new(universe, list)
-  proof gene_list.sizes_are_counts(universe, list)
-  if gene_list.size() == 0 { fail :no_gene_in_universe }
-  if categories.any(category => genes.names_a_gene(category.genes))
-      and not categories.any(category => gene_list.measures_any(category.genes)) {
-    fail :no_category_gene_in_universe
-  }
-
-  var tested = List<Counted>(), untested = List<Untested>(), left_out = List<LeftOut>()
-  for index, category in categories {
-    invariant tested.size == categories[..index].count(each => each.is_tested(given))
-    invariant every counted in tested {
-      counted.index < index
-        and categories[counted.index].is_tested(given)
-        and counted.is_for(categories[counted.index], universe, list)
-    }
-
-    invariant every i in 0..index {
-      not categories[i].is_tested(given) or any counted in tested { counted.index == i }
-    }
-
-    overlap = gene_list.overlap(category.genes)
-    proof gene_list.overlap_is_counts(universe, list, category.genes, overlap)
-    proof genes.counts_are_possible(universe, list, category.genes)
-    if is_testable(overlap.category_size, smallest, largest) {
-      table = table_of(overlap, gene_list)
-      tested.push(Counted { index, name: category.name, table, shared: overlap.shared })
-      if table.a < smallest_overlap {
-        left_out.push(LeftOut { name: category.name, overlap: table.a })
-      }
-    } else {
-      untested.push(Untested { name: category.name, size: overlap.category_size })
-    }
-  }
+  gene_list = inputs.checked_gene_list()
+  (tested, untested) = inputs.count_categories(gene_list)
 
   // Rows go only after the correction. Choosing the tests by their overlap would keep those that
   // tend to have small p-values, and then correct them for too few tests.
@@ -176,14 +143,84 @@ pub fn study(
   spec whole = rows
   prove has_row_for_each(whole, given)
   prove are_exact(whole, given)
-  rows.retain(row => row.table.a >= smallest_overlap)
+  left_out = leave_out(edit rows, tested, smallest_overlap)
   prove identical(rows, sharing_at_least(whole, smallest_overlap))
+  proof left_out_follows_tests(left_out, tested, given)
   Study { rows, dropped: gene_list.dropped, untested, left_out }
+}
+
+// Returns the gene list within its universe, or fails with the first reason to refuse the study.
+fn StudyInputs.checked_gene_list(self) -> GeneList fails StudyError {
+  if repeated_name(@categories) is some(name) { fail :repeated_category(name) }
+  if @largest is some(most) and @smallest > most { fail :smallest_over_largest }
+  gene_list = GeneList.new(@universe, @list)
+  proof gene_list.sizes_are_counts(@universe, @list)
+  if gene_list.size() == 0 { fail :no_gene_in_universe }
+  if @names_only_unmeasured(gene_list) { fail :no_category_gene_in_universe }
+  gene_list
+}
+
+// Whether the categories name some genes, and none that was measured.
+fn StudyInputs.names_only_unmeasured(self, gene_list: GeneList) -> Bool {
+  proved require gene_list.is_of(@universe, @list)
+
+  claim result == miss_universe(@categories, @universe)
+
+  @categories.any(category => category.genes.any(genes.is_gene))
+    and not @categories.any(category => category.genes.any(name => gene_list.is_measured(name)))
 }
 
 // A category that's to be tested.
 data Counted { index: Size, name: Text, table: Table, shared: List<Text> }
   where table.a + table.b > 0 and table.a + table.c > 0
+
+// Counts each category's genes, and returns those that are tested and those that aren't.
+fn StudyInputs.count_categories(self, gene_list: GeneList) -> (List<Counted>, List<Untested>) {
+  proved require gene_list.is_of(@universe, @list), gene_list.size() > 0
+
+  claim are_tests_of(result.0, @categories, self), lists_untested(result.1, self)
+
+  proof gene_list.sizes_are_counts(@universe, @list)
+  var tested = List<Counted>(), untested = List<Untested>()
+  for index, category in @categories {
+    invariant are_tests_of(tested, @categories[..index], self)
+
+    overlap = gene_list.overlap(category.genes)
+    proof gene_list.overlap_is_counts(@universe, @list, category.genes, overlap)
+    proof genes.counts_are_possible(@universe, @list, category.genes)
+    if is_testable(overlap.category_size, @smallest, @largest) {
+      table = table_of(overlap, gene_list)
+      tested.push(Counted { index, name: category.name, table, shared: overlap.shared })
+    } else {
+      untested.push(Untested { name: category.name, size: overlap.category_size })
+    }
+  }
+
+  (tested, untested)
+}
+
+// Takes away the rows that share too few genes, and returns their categories. Those come from
+// `tested`, which is still in the order given.
+fn leave_out(
+  edit rows: List<StudyRow>,
+  tested: [Counted],
+  smallest_overlap: Size,
+) -> List<LeftOut> {
+  claim identical(rows, sharing_at_least(old rows, smallest_overlap))
+  claim are_left_out_of(result, tested, smallest_overlap)
+
+  rows.retain(row => not shares_too_few(row.table, smallest_overlap))
+  var left_out = List<LeftOut>()
+  for each in tested {
+    if shares_too_few(each.table, smallest_overlap) {
+      left_out.push(LeftOut { name: each.name, overlap: each.table.a })
+    }
+  }
+
+  left_out
+}
+
+fn shares_too_few(table: Table, smallest_overlap: Size) -> Bool { table.a < smallest_overlap }
 
 // Returns the first name that an earlier category has too.
 fn repeated_name(categories: [Category]) -> Text? {

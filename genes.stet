@@ -74,10 +74,8 @@ pub fn GeneList.size(self) -> Size { @listed.size }
 
 pub fn GeneList.universe_size(self) -> Size { @universe.size }
 
-// Whether any of the category's genes is in the universe.
-pub fn GeneList.measures_any(self, category: [Text]) -> Bool {
-  category.any(gene => @universe.has(gene))
-}
+// Without `inline`, a search through millions of names takes a fifth longer.
+pub inline fn GeneList.is_measured(self, name: Str) -> Bool { @universe.has(name) }
 
 // The time goes by the size of the category, and not that of the list or the universe.
 pub fn GeneList.overlap(self, category: [Text]) -> Overlap {
@@ -88,7 +86,7 @@ pub fn GeneList.overlap(self, category: [Text]) -> Overlap {
   Overlap { category_size: members.size, shared: @listed.intersection(members).into_list() }
 }
 
-pub fn names_a_gene(names: [Text]) -> Bool { names.any(name => not name.is_empty()) }
+pub fn is_gene(name: Str) -> Bool { not name.is_empty() }
 
 fn genes_among(names: [Str]) -> Set<Text> {
   claim every name in names { name == "" or result.has(name) }
@@ -96,7 +94,7 @@ fn genes_among(names: [Str]) -> Set<Text> {
 
   var set = Set<Text>()
   for name in names {
-    if not name.is_empty() { set.add(name) }
+    if is_gene(name) { set.add(name) }
   }
 
   set

@@ -127,14 +127,31 @@ fn whole_study_of(given: StudyInputs) -> Study {
   )
 }
 
+// With no smallest overlap, the rows are a ranking of every tested category, and none is left out.
+pub proof fn nothing_is_left_out_unasked(given: StudyInputs) {
+  claim if whole_study_of(given) returns study {
+    fisher.ranks_every_test(study.rows, given) and study.left_out.is_empty()
+  }
+}
+
 // Whatever the list is, the same categories are tested, so none can be chosen for its overlap. This
 // has no smallest overlap, so that each has a row. `leaving_out_changes_no_row` covers the rest.
 pub proof fn the_list_picks_no_tests(given: StudyInputs, other_list: [Str]) {
+  spec relisted = StudyInputs { ..given, list: other_list }
+
   claim if whole_study_of(given) returns a {
-    if whole_study_of(StudyInputs { ..given, list: other_list }) returns b {
+    if whole_study_of(relisted) returns b {
       a.rows.size == b.rows.size and a.untested == b.untested and every row in a.rows {
         any other in b.rows { other.index == row.index }
       }
+    }
+  }
+
+  nothing_is_left_out_unasked(given)
+  nothing_is_left_out_unasked(relisted)
+  if whole_study_of(given) returns a {
+    if whole_study_of(relisted) returns b {
+      fisher.tests_ignore_list(a.rows, b.rows, given, other_list)
     }
   }
 }
@@ -148,6 +165,15 @@ pub proof fn no_study_is_of_unmatched_genes(given: StudyInputs) {
 
   claim if study_of(given) returns _ {
     any category in given.categories { genes.measured_count(given.universe, category.genes) > 0 }
+  }
+}
+
+// No row rests on fewer genes than the smallest overlap.
+pub proof fn no_row_shares_too_few(given: StudyInputs) {
+  claim if study_of(given) returns study {
+    every row in study.rows {
+      given.categories[row.index].overlap(given) >= given.smallest_overlap
+    }
   }
 }
 

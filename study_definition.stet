@@ -1,6 +1,18 @@
 // What a study's result is, in terms of the names that were given. Only claims use this.
 part of fisher
 
+internal spec fn StudyInputs.has_repeated_name(self) -> Bool {
+  not @categories.all_distinct(category => category.name)
+}
+
+internal spec fn StudyInputs.has_crossed_limits(self) -> Bool {
+  @largest is some(most) and @smallest > most
+}
+
+internal spec fn StudyInputs.list_misses_universe(self) -> Bool {
+  not any gene in @list { has_gene(@universe, gene) }
+}
+
 // Whether the categories name at least one gene, and none of those genes is in the universe.
 pub spec fn miss_universe(categories: [Category], universe: [Str]) -> Bool {
   (any category in categories {
@@ -56,6 +68,13 @@ internal spec fn has_row_for_each(rows: [StudyRow], given: StudyInputs) -> Bool 
     and every index, category in categories {
       not category.is_tested(given) or any row in rows { row.index == index }
     }
+}
+
+// Whether `dropped` is the list's genes that aren't in the universe, each once.
+internal spec fn lists_dropped(dropped: [Text], given: StudyInputs) -> Bool {
+  dropped.all_distinct(gene => gene) and every gene: Text {
+    dropped.has(gene) == (has_gene(given.list, gene) and not given.universe.has(gene))
+  }
 }
 
 // Whether `untested` has the name and size of each category that isn't tested, in order.

@@ -13,6 +13,53 @@ spec fn Counted.is_for(self, category: Category, universe: [Str], list: [Str]) -
     and are_shared(@shared, universe, list, category.genes)
 }
 
+// Whether `tested` has each of these categories that's tested, in order.
+spec fn are_tests_of(tested: [Counted], categories: [Category], given: StudyInputs) -> Bool {
+  tested.size == categories.count(category => category.is_tested(given))
+    and are_rising(tested)
+    and (every counted in tested {
+      counted.index < categories.size
+        and categories[counted.index].is_tested(given)
+        and counted.is_for(categories[counted.index], given.universe, given.list)
+    })
+    and every i in 0..categories.size {
+      not categories[i].is_tested(given) or any counted in tested { counted.index == i }
+    }
+}
+
+spec fn are_left_out_of(left_out: [LeftOut], tested: [Counted], smallest_overlap: Int) -> Bool {
+  few = tested.filter(counted => counted.table.a < smallest_overlap)
+  left_out.size == few.size and every i in 0..few.size {
+    left_out[i].name == few[i].name and left_out[i].overlap == few[i].table.a
+  }
+}
+
+proof fn left_out_follows_tests(left_out: [LeftOut], tested: [Counted], given: StudyInputs) {
+  require are_tests_of(tested, given.categories, given)
+  require are_left_out_of(left_out, tested, given.smallest_overlap)
+
+  claim lists_left_out(left_out, given)
+
+  same_are_left_out(tested, given.categories, given)
+}
+
+proof fn same_are_left_out(tested: [Counted], categories: [Category], given: StudyInputs) {
+  spec few = tested.filter(counted => counted.table.a < given.smallest_overlap)
+  spec left_out = categories.filter(category => category.is_left_out(given))
+
+  require are_tests_of(tested, categories, given)
+  decreases categories.size
+
+  claim few.size == left_out.size and every i in 0..few.size {
+    few[i].name == left_out[i].name and few[i].table.a == left_out[i].overlap(given)
+  }
+
+  if categories.last() is some(last) {
+    spec earlier = if last.is_tested(given) { tested[..tested.size - 1] } else { tested }
+    same_are_left_out(earlier, categories[..categories.size - 1], given)
+  }
+}
+
 spec fn Counted.is_in(self, row: StudyRow) -> Bool {
   row.index == @index and row.name == @name and row.table == @table and row.shared == @shared
 }
@@ -83,6 +130,15 @@ spec fn follow_from_tables(
 ) -> Bool {
   rows.all_distinct(row => row.index) and are_ranked(rows, cutoff) and every row in rows {
     row.table.has_p_value(alternative, row.p_value) and row.has_effect_of_table()
+  }
+}
+
+// Whatever the list is, the same categories have rows before any is left out.
+internal proof fn tests_ignore_list(a: [StudyRow], b: [StudyRow], given: StudyInputs, list: [Str]) {
+  require has_row_for_each(a, given), has_row_for_each(b, StudyInputs { ..given, list })
+
+  claim a.size == b.size and every row in a {
+    any other in b { other.index == row.index }
   }
 }
 
