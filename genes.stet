@@ -26,6 +26,11 @@ pub spec fn shared_count(universe: [Str], list: [Str], category: [Str]) -> Int {
   once_each(universe).count(gene => list.has(gene) and category.has(gene))
 }
 
+// Whether two lists differ only in their order, their repeats and their empty names.
+pub spec fn are_same_genes(xs: [Str], ys: [Str]) -> Bool {
+  (every x in xs { x == "" or ys.has(x) }) and every y in ys { y == "" or xs.has(y) }
+}
+
 // A gene list, within the universe of genes that were measured.
 pub type GeneList {
   universe: Set<Text>,

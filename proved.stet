@@ -1,8 +1,8 @@
-// Laws that the package keeps. This file is only here for its proofs.
+// Laws that the package keeps. A law is its `require` and `claim` lines. The lines after those only
+// cite the lemmas in proofs/ that prove it.
 import ./fisher { Probability, Study, StudyInputs, Table }
 import ./genes
-import ./probability
-import ./ranking { meets_threshold }
+import ./ranking
 
 // Swapping the rows, swapping the columns or turning the rows into columns gives the same two-sided
 // result.
@@ -55,33 +55,7 @@ pub proof fn no_test_is_passed_over(
   }
 
   if fisher.rank(p_values, cutoff) returns rows {
-    spec tests = p_values.size
-    prove every j in at..other {
-      if meets_threshold(rows[j].p_value, j + 1, tests, cutoff)
-          and not rows[at].p_value.is_below(rows[other].p_value) {
-        meets_threshold(rows[other].p_value, other + 1, tests, cutoff)
-      }
-    } by {
-      // The test at j is no smaller than the one at `at`, so it's no smaller than the other either.
-      probability.order_is_transitive(rows[j].p_value, rows[at].p_value, rows[other].p_value)
-      thresholds_only_loosen(rows[j].p_value, j + 1, rows[other].p_value, other + 1, tests, cutoff)
-    }
-  }
-}
-
-// If `p` meets the threshold of its place, a `q` that's no larger meets that of any later place.
-proof fn thresholds_only_loosen(
-  p: Probability,
-  place: Int,
-  q: Probability,
-  later: Int,
-  tests: Int,
-  cutoff: Probability,
-) {
-  require place <= later, 0 <= tests
-
-  claim if meets_threshold(p, place, tests, cutoff) and not p.is_below(q) {
-    meets_threshold(q, later, tests, cutoff)
+    ranking.passing_follows_p_values(rows, at, other, cutoff)
   }
 }
 

@@ -95,6 +95,22 @@ pub spec fn is_adjusted(rows: [Ranked], cutoff: Probability) -> Bool {
   }
 }
 
+// Whether two rows have the same numbers, however their fractions are written.
+pub spec fn Ranked.agrees_with(self, other: Ranked) -> Bool {
+  @is_same_test(other)
+    and @rank == other.rank
+    and are_equal(@adjusted, other.adjusted)
+    and @passes == other.passes
+}
+
+pub spec fn Ranked.is_same_test(self, other: Ranked) -> Bool {
+  @index == other.index and are_equal(@p_value, other.p_value)
+}
+
+pub spec fn are_equal(p: Probability, q: Probability) -> Bool {
+  not p.is_below(q) and not q.is_below(p)
+}
+
 pub fn rank(p_values: [Probability], cutoff: Probability) -> List<Ranked> {
   claim is_ranking_of(result, p_values), has_exact_ranks(result), keeps_ties_in_order(result)
   claim is_adjusted(result, cutoff), applies_cutoff(result, cutoff)

@@ -1,22 +1,6 @@
 // Lemmas that the same tests can be ranked in only one way, for the laws in proved.stet.
 part of ranking
 
-// Whether two rows have the same numbers, however their fractions are written.
-pub spec fn Ranked.agrees_with(self, other: Ranked) -> Bool {
-  @is_same_test(other)
-    and @rank == other.rank
-    and are_equal(@adjusted, other.adjusted)
-    and @passes == other.passes
-}
-
-pub spec fn Ranked.is_same_test(self, other: Ranked) -> Bool {
-  @index == other.index and are_equal(@p_value, other.p_value)
-}
-
-pub spec fn are_equal(p: Probability, q: Probability) -> Bool {
-  not p.is_below(q) and not q.is_below(p)
-}
-
 pub spec fn have_same_tests(a: [Ranked], b: [Ranked]) -> Bool {
   a.size == b.size
     and a.all_distinct(row => row.index)

@@ -90,11 +90,6 @@ pub proof fn counts_are_possible(universe: [Str], list: [Str], category: [Str]) 
   claim in_list + in_category - shared <= once_each(universe).size
 }
 
-// Whether two lists differ only in their order, their repeats and their empty names.
-pub spec fn are_same_genes(xs: [Str], ys: [Str]) -> Bool {
-  (every x in xs { x == "" or ys.has(x) }) and every y in ys { y == "" or xs.has(y) }
-}
-
 // The names that one table is counted from.
 pub spec data Names { universe: [Str], list: [Str], category: [Str] }
 

@@ -1,4 +1,4 @@
-// Lemmas about adjusted p-values.
+// Lemmas about adjusted p-values, and which tests pass.
 part of ranking
 
 // The least value from `at` on is the test's own, or else the least of the later ones.
@@ -193,4 +193,42 @@ proof fn scaling_keeps_order(
   require is_at_most_scaled(q, p, place, tests)
 
   claim is_at_most_scaled(q, larger, earlier, tests)
+}
+
+// A test that passes has a smaller p-value than any that fails.
+pub proof fn passing_follows_p_values(rows: [Ranked], at: Int, other: Int, cutoff: Probability) {
+  spec tests = rows.size
+
+  require is_smallest_first(rows), applies_cutoff(rows, cutoff), 0 <= at < tests, 0 <= other < tests
+
+  claim if rows[at].passes and not rows[other].passes {
+    rows[at].p_value.is_below(rows[other].p_value)
+  }
+
+  prove every j in at..other {
+    if meets_threshold(rows[j].p_value, j + 1, tests, cutoff)
+        and not rows[at].p_value.is_below(rows[other].p_value) {
+      meets_threshold(rows[other].p_value, other + 1, tests, cutoff)
+    }
+  } by {
+    // The test at j is no smaller than the one at `at`, so it's no smaller than the other either.
+    probability.order_is_transitive(rows[j].p_value, rows[at].p_value, rows[other].p_value)
+    thresholds_only_loosen(rows[j].p_value, j + 1, rows[other].p_value, other + 1, tests, cutoff)
+  }
+}
+
+// If `p` meets the threshold of its place, a `q` that's no larger meets that of any later place.
+proof fn thresholds_only_loosen(
+  p: Probability,
+  place: Int,
+  q: Probability,
+  later: Int,
+  tests: Int,
+  cutoff: Probability,
+) {
+  require place <= later, 0 <= tests
+
+  claim if meets_threshold(p, place, tests, cutoff) and not p.is_below(q) {
+    meets_threshold(q, later, tests, cutoff)
+  }
 }
