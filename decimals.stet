@@ -16,9 +16,8 @@ pub Probability is Shown {
 // Returns the probability with this many digits after the point, such as "0.4857". It's rounded to
 // the nearest, and a tie goes to the even digit. A tiny one rounds to zeros, so see `scientific`.
 pub fn Probability.decimal(self, places: Size) -> Text {
-  claim shows_digits(result, places + 1, @rounded_to(places))
+  claim shows_places(result, places, @rounded_to(places))
 
-  proof digit_count(@rounded_to(places), places + 1)
   fixed_point(@numerator, @denominator, places)
 }
 

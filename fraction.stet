@@ -38,9 +38,7 @@ pub fn Fraction.fraction(self) -> Text {
 // Returns the fraction with this many digits after the point, such as "65.08". It's rounded to the
 // nearest, and a tie goes to the even digit.
 pub fn Fraction.decimal(self, places: Size) -> Text {
-  spec number = nearest(@numerator.value() * power(10, places), @denominator.value())
-
-  claim shows_places(result, places, number)
+  claim shows_places(result, places, @rounded_to(places))
 
   fixed_point(@numerator, @denominator, places)
 }

@@ -98,6 +98,10 @@ pub spec fn Probability.rounded_to(self, places: Int) -> Int {
   nearest(@numerator.value() * power(10, places), @denominator.value())
 }
 
+pub spec fn Fraction.rounded_to(self, places: Int) -> Int {
+  nearest(@numerator.value() * power(10, places), @denominator.value())
+}
+
 pub spec fn nearest(top: Int, bottom: Int) -> Int {
   if bottom <= 0 { return 0 }
   below = top / bottom
