@@ -22,20 +22,20 @@ pub spec fn Table.cell_factorials(self, shift: Int) -> Int {
 }
 
 // The shifted table's arrangements if it counts toward this table's p-value, and otherwise 0.
-pub spec fn Table.counted(self, shift: Int, alternative: Alternative) -> Int {
-  is_counted = match alternative {
+pub spec fn Table.included(self, shift: Int, alternative: Alternative) -> Int {
+  is_included = match alternative {
     :two_sided => @arrangements(shift) <= @arrangements(0)
     :greater => shift >= 0
     :less => shift <= 0
   }
 
-  if is_counted { @arrangements(shift) } else { 0 }
+  if is_included { @arrangements(shift) } else { 0 }
 }
 
 // Whether `p` is exactly the share of all the arrangements that's behind the tables that count.
 pub spec fn Table.has_p_value(self, alternative: Alternative, p: Probability) -> Bool {
   p.is_fraction(
-    @shifts().sum(shift => @counted(shift, alternative)),
+    @shifts().sum(shift => @included(shift, alternative)),
     @shifts().sum(shift => @arrangements(shift)),
   )
 }

@@ -118,7 +118,7 @@ pub fn study(
 
   // With the refusals above, these four are the whole promise, one for each field of the result.
   // study_definition.stet has their terms, and proved.stet has laws that follow from them.
-  claim if succeeds { are_rows_for(result.rows, given) }
+  claim if succeeds { lists_rows(result.rows, given) }
   claim if succeeds { lists_dropped(result.dropped, given) }
   claim if succeeds { lists_untested(result.untested, given) }
   claim if succeeds { lists_left_out(result.left_out, given) }
@@ -171,17 +171,20 @@ fn StudyInputs.names_only_unmeasured(self, gene_list: GeneList) -> Bool {
 }
 
 // A category that's to be tested.
-data Counted { index: Size, name: Text, table: Table, shared: List<Text> }
+data TestedCategory { index: Size, name: Text, table: Table, shared: List<Text> }
   where table.a + table.b > 0 and table.a + table.c > 0
 
 // Counts each category's genes, and returns those that are tested and those that aren't.
-fn StudyInputs.count_categories(self, gene_list: GeneList) -> (List<Counted>, List<Untested>) {
+fn StudyInputs.count_categories(
+  self,
+  gene_list: GeneList,
+) -> (List<TestedCategory>, List<Untested>) {
   proved require gene_list.is_of(@universe, @list), gene_list.size() > 0
 
   claim are_tests_of(result.0, @categories, self), lists_untested(result.1, self)
 
   proof gene_list.sizes_are_counts(@universe, @list)
-  var tested = List<Counted>(), untested = List<Untested>()
+  var tested = List<TestedCategory>(), untested = List<Untested>()
   for index, category in @categories {
     invariant are_tests_of(tested, @categories[..index], self)
 
@@ -190,7 +193,7 @@ fn StudyInputs.count_categories(self, gene_list: GeneList) -> (List<Counted>, Li
     proof genes.counts_are_possible(@universe, @list, category.genes)
     if is_testable(overlap.category_size, @smallest, @largest) {
       table = table_of(overlap, gene_list)
-      tested.push(Counted { index, name: category.name, table, shared: overlap.shared })
+      tested.push(TestedCategory { index, name: category.name, table, shared: overlap.shared })
     } else {
       untested.push(Untested { name: category.name, size: overlap.category_size })
     }
@@ -203,7 +206,7 @@ fn StudyInputs.count_categories(self, gene_list: GeneList) -> (List<Counted>, Li
 // `tested`, which is still in the order given.
 fn leave_out(
   edit rows: List<StudyRow>,
-  tested: [Counted],
+  tested: [TestedCategory],
   smallest_overlap: Size,
 ) -> List<LeftOut> {
   claim identical(rows, sharing_at_least(old rows, smallest_overlap))
@@ -211,9 +214,9 @@ fn leave_out(
 
   rows.retain(row => not shares_too_few(row.table, smallest_overlap))
   var left_out = List<LeftOut>()
-  for each in tested {
-    if shares_too_few(each.table, smallest_overlap) {
-      left_out.push(LeftOut { name: each.name, overlap: each.table.a })
+  for entry in tested {
+    if shares_too_few(entry.table, smallest_overlap) {
+      left_out.push(LeftOut { name: entry.name, overlap: entry.table.a })
     }
   }
 
@@ -258,16 +261,20 @@ fn table_of(overlap: Overlap, list: GeneList) -> Table {
   }
 }
 
-fn ranked_rows(tested: [Counted], alternative: Alternative, cutoff: Probability) -> List<StudyRow> {
+fn ranked_rows(
+  tested: [TestedCategory],
+  alternative: Alternative,
+  cutoff: Probability,
+) -> List<StudyRow> {
   proved require are_rising(tested)
 
   claim result.size == tested.size and result.all_distinct(row => row.index)
   claim every row in result {
-    any counted in tested { counted.is_in(row) }
+    any entry in tested { entry.is_in(row) }
   }
 
-  claim every counted in tested {
-    any row in result { row.index == counted.index }
+  claim every entry in tested {
+    any row in result { row.index == entry.index }
   }
 
   claim every row in result {
@@ -276,7 +283,7 @@ fn ranked_rows(tested: [Counted], alternative: Alternative, cutoff: Probability)
 
   claim are_ranked(result, cutoff)
 
-  ranked = rank(p_values(tested.map(counted => counted.table), alternative), cutoff)
+  ranked = rank(p_values(tested.map(entry => entry.table), alternative), cutoff)
   var rows = List<StudyRow>()
   for test in ranked { rows.push(study_row(test, tested[test.index])) }
 
@@ -285,15 +292,15 @@ fn ranked_rows(tested: [Counted], alternative: Alternative, cutoff: Probability)
   rows
 }
 
-fn study_row(test: Ranked, counted: Counted) -> StudyRow {
-  claim is_row_of(result, test, counted)
+fn study_row(test: Ranked, entry: TestedCategory) -> StudyRow {
+  claim is_row_of(result, test, entry)
 
-  fold = fold_of(counted.table)
+  fold = fold_of(entry.table)
   StudyRow {
-    index: counted.index,
-    name: counted.name,
-    table: counted.table,
-    shared: counted.shared,
+    index: entry.index,
+    name: entry.name,
+    table: entry.table,
+    shared: entry.shared,
     p_value: test.p_value,
     rank: test.rank,
     adjusted: test.adjusted,

@@ -101,7 +101,7 @@ pub fn Table.p_value(self, alternative: Alternative = :two_sided) -> Probability
     :less => if hits_follow_a { draw.at_most() } else { draw.at_least() }
   }
 
-  proof counted_ways_mirror(draw.urn(), hits)
+  proof included_ways_mirror(draw.urn(), hits)
   spec urn = if hits_follow_a { draw.urn() } else { draw.urn().mirrored() }
   proof @p_value_of_draw(urn, min(@a, @d), alternative, p)
   p

@@ -40,7 +40,7 @@ internal spec fn Category.is_left_out(self, given: StudyInputs) -> Bool {
 }
 
 // Whether `rows` are what the smallest overlap leaves of a ranking of every tested category.
-internal spec fn are_rows_for(rows: [StudyRow], given: StudyInputs) -> Bool {
+internal spec fn lists_rows(rows: [StudyRow], given: StudyInputs) -> Bool {
   any whole: List<StudyRow> {
     ranks_every_test(whole, given)
       and identical(rows, sharing_at_least(whole, given.smallest_overlap))

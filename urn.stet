@@ -276,14 +276,6 @@ pub proof fn Urn.tails_are_no_likelier(self, hits: Int) {
   @no_likelier_mirrors(hits)
 }
 
-pub proof fn Urn.no_likelier_is_a_part(self, limit: Int, to: Int) {
-  decreases to
-
-  claim 0 <= @no_likelier_in(limit, 0, to) <= @ways_in(0, to)
-
-  if to > 0 { @no_likelier_is_a_part(limit, to - 1) }
-}
-
 // A count's own ways are within its own limit, and not within any lower one.
 pub proof fn Urn.likelier_includes_more(self, limit: Int, hits: Int, to: Int) {
   require 0 <= hits, limit < @ways(hits)

@@ -1,4 +1,4 @@
-// Times the package on a study of real size, and on single tables with very large counts.
+// Times the package on a batch of tables of real size, and on single tables with very large counts.
 import fisher { Alternative, Probability, Table }
 import random
 
@@ -6,7 +6,7 @@ const universe = 20_000
 const list = 1_000
 
 // Most categories are small, and one in ten is several times as common in the list as by chance.
-fn study(categories: Size) -> List<Table> {
+fn random_tables(categories: Size) -> List<Table> {
   var rng = random.new(1)
   List.filled_by(categories, at => {
     category = 10 + rng.below(1 << (4 + rng.below(8)))
@@ -30,7 +30,7 @@ fn timed<T>(label: Str, work: fn() -> T) -> T {
 }
 
 fn main() {
-  tables = study(20_000)
+  tables = random_tables(20_000)
   cutoff = Probability.parse("0.05")
   for alternative in [Alternative.two_sided, :greater] {
     found = timed("{tables.size} tests, {alternative}", () => fisher.p_values(tables, alternative))

@@ -1,40 +1,44 @@
 // Terms and lemmas that connect a study's steps to its definition.
 part of fisher
 
-spec fn are_rising(tested: [Counted]) -> Bool {
+spec fn are_rising(tested: [TestedCategory]) -> Bool {
   every i in 0..tested.size {
     every j in 0..i { tested[j].index < tested[i].index }
   }
 }
 
-spec fn Counted.is_for(self, category: Category, universe: [Str], list: [Str]) -> Bool {
+spec fn TestedCategory.is_for(self, category: Category, universe: [Str], list: [Str]) -> Bool {
   @name == category.name
     and @table.counts(universe, list, category.genes)
     and are_shared(@shared, universe, list, category.genes)
 }
 
 // Whether `tested` has each of these categories that's tested, in order.
-spec fn are_tests_of(tested: [Counted], categories: [Category], given: StudyInputs) -> Bool {
+spec fn are_tests_of(tested: [TestedCategory], categories: [Category], given: StudyInputs) -> Bool {
   tested.size == categories.count(category => category.is_tested(given))
     and are_rising(tested)
-    and (every counted in tested {
-      counted.index < categories.size
-        and categories[counted.index].is_tested(given)
-        and counted.is_for(categories[counted.index], given.universe, given.list)
+    and (every entry in tested {
+      entry.index < categories.size
+        and categories[entry.index].is_tested(given)
+        and entry.is_for(categories[entry.index], given.universe, given.list)
     })
     and every i in 0..categories.size {
-      not categories[i].is_tested(given) or any counted in tested { counted.index == i }
+      not categories[i].is_tested(given) or any entry in tested { entry.index == i }
     }
 }
 
-spec fn are_left_out_of(left_out: [LeftOut], tested: [Counted], smallest_overlap: Int) -> Bool {
-  few = tested.filter(counted => counted.table.a < smallest_overlap)
+spec fn are_left_out_of(
+  left_out: [LeftOut],
+  tested: [TestedCategory],
+  smallest_overlap: Int,
+) -> Bool {
+  few = tested.filter(entry => entry.table.a < smallest_overlap)
   left_out.size == few.size and every i in 0..few.size {
     left_out[i].name == few[i].name and left_out[i].overlap == few[i].table.a
   }
 }
 
-proof fn left_out_follows_tests(left_out: [LeftOut], tested: [Counted], given: StudyInputs) {
+proof fn left_out_follows_tests(left_out: [LeftOut], tested: [TestedCategory], given: StudyInputs) {
   require are_tests_of(tested, given.categories, given)
   require are_left_out_of(left_out, tested, given.smallest_overlap)
 
@@ -43,8 +47,8 @@ proof fn left_out_follows_tests(left_out: [LeftOut], tested: [Counted], given: S
   same_are_left_out(tested, given.categories, given)
 }
 
-proof fn same_are_left_out(tested: [Counted], categories: [Category], given: StudyInputs) {
-  spec few = tested.filter(counted => counted.table.a < given.smallest_overlap)
+proof fn same_are_left_out(tested: [TestedCategory], categories: [Category], given: StudyInputs) {
+  spec few = tested.filter(entry => entry.table.a < given.smallest_overlap)
   spec left_out = categories.filter(category => category.is_left_out(given))
 
   require are_tests_of(tested, categories, given)
@@ -60,12 +64,12 @@ proof fn same_are_left_out(tested: [Counted], categories: [Category], given: Stu
   }
 }
 
-spec fn Counted.is_in(self, row: StudyRow) -> Bool {
+spec fn TestedCategory.is_in(self, row: StudyRow) -> Bool {
   row.index == @index and row.name == @name and row.table == @table and row.shared == @shared
 }
 
-spec fn is_row_of(row: StudyRow, test: Ranked, counted: Counted) -> Bool {
-  counted.is_in(row)
+spec fn is_row_of(row: StudyRow, test: Ranked, entry: TestedCategory) -> Bool {
+  entry.is_in(row)
     and row.has_effect_of_table()
     and identical(row.p_value, test.p_value)
     and identical(row.adjusted, test.adjusted)
@@ -73,26 +77,26 @@ spec fn is_row_of(row: StudyRow, test: Ranked, counted: Counted) -> Bool {
     and row.passes == test.passes
 }
 
-spec fn are_rows_of(rows: [StudyRow], ranked: [Ranked], tested: [Counted]) -> Bool {
+spec fn are_rows_of(rows: [StudyRow], ranked: [Ranked], tested: [TestedCategory]) -> Bool {
   rows.size == ranked.size and ranked.size == tested.size and every i in 0..rows.size {
     ranked[i].index < tested.size and is_row_of(rows[i], ranked[i], tested[ranked[i].index])
   }
 }
 
-proof fn rows_cover_tests(rows: [StudyRow], ranked: [Ranked], tested: [Counted]) {
+proof fn rows_cover_tests(rows: [StudyRow], ranked: [Ranked], tested: [TestedCategory]) {
   require are_rising(tested), are_rows_of(rows, ranked, tested)
   require ranked.all_distinct(test => test.index)
 
   claim rows.all_distinct(row => row.index)
   claim every row in rows {
-    any counted in tested { counted.is_in(row) }
+    any entry in tested { entry.is_in(row) }
   }
 
-  claim every counted in tested {
-    any row in rows { row.index == counted.index }
+  claim every entry in tested {
+    any row in rows { row.index == entry.index }
   }
 
-  spec indexes = tested.map(counted => counted.index)
+  spec indexes = tested.map(entry => entry.index)
   pigeonhole(rows, row => row.index, indexes)
 }
 
@@ -100,7 +104,7 @@ proof fn rows_cover_tests(rows: [StudyRow], ranked: [Ranked], tested: [Counted])
 proof fn rows_keep_ranking(
   rows: [StudyRow],
   ranked: [Ranked],
-  tested: [Counted],
+  tested: [TestedCategory],
   cutoff: Probability,
 ) {
   require are_rising(tested), are_rows_of(rows, ranked, tested)
@@ -179,7 +183,7 @@ internal proof fn rows_go_by_counts(
 ) {
   spec least = given.smallest_overlap
 
-  require given.counts_as(same), are_rows_for(a, given), are_rows_for(b, same)
+  require given.counts_as(same), lists_rows(a, given), lists_rows(b, same)
 
   claim if same.smallest_overlap == least { have_same_numbers(a, b) }
   claim if same.smallest_overlap == 0 { have_same_numbers(a, sharing_at_least(b, least)) }
@@ -318,7 +322,7 @@ internal proof fn parts_name_each_once(study: Study, given: StudyInputs) {
   spec left_out = categories.filter(category => category.is_left_out(given))
   spec untested = categories.filter(category => not category.is_tested(given))
 
-  require categories.all_distinct(category => category.name), are_rows_for(study.rows, given)
+  require categories.all_distinct(category => category.name), lists_rows(study.rows, given)
   require lists_left_out(study.left_out, given), lists_untested(study.untested, given)
 
   claim has_each_once(study, categories)

@@ -13,7 +13,7 @@ spec fn Table.is_draw(self, urn: Urn, hits: Int) -> Bool {
 spec fn markings(urn: Urn) -> Int { combinations(urn.marked + urn.unmarked, urn.marked) }
 
 // The ways behind the draws that count, among those with fewer hits than `to`.
-spec fn counted_ways(urn: Urn, hits: Int, alternative: Alternative, to: Int) -> Int {
+spec fn included_ways(urn: Urn, hits: Int, alternative: Alternative, to: Int) -> Int {
   match alternative {
     :two_sided => urn.no_likelier_in(urn.ways(hits), 0, to)
     :greater => urn.ways_in(hits, to)
@@ -61,28 +61,29 @@ proof fn Table.sums_are_ways(self, urn: Urn, hits: Int, alternative: Alternative
   spec shifts = range_list(-hits, to - hits)
 
   claim shifts.sum(shift => @arrangements(shift)) == markings(urn) * urn.ways_in(0, to)
-  claim shifts.sum(shift => @counted(shift, alternative))
-    == markings(urn) * counted_ways(urn, hits, alternative, to)
+  claim shifts.sum(shift => @included(shift, alternative))
+    == markings(urn) * included_ways(urn, hits, alternative, to)
 
   if to > 0 {
     @sums_are_ways(urn, hits, alternative, to - 1)
     @arrangements_are_ways(urn, hits, to - 1)
     @arrangements_are_ways(urn, hits, hits)
     counting.cancel_factor(urn.ways(hits), urn.ways(to - 1), markings(urn))
-    prove @counted(to - 1 - hits, alternative)
-      == markings(urn)
-        * (counted_ways(urn, hits, alternative, to) - counted_ways(urn, hits, alternative, to - 1))
+    prove @included(to - 1 - hits, alternative)
+      == markings(urn) * (
+        included_ways(urn, hits, alternative, to) - included_ways(urn, hits, alternative, to - 1)
+      )
   }
 }
 
 // The observed draw always counts.
-proof fn counted_ways_are_positive(urn: Urn, hits: Int, alternative: Alternative, to: Int) {
+proof fn included_ways_are_positive(urn: Urn, hits: Int, alternative: Alternative, to: Int) {
   require urn.is_roomy(), 0 <= hits <= urn.drawn
   decreases to
 
-  claim counted_ways(urn, hits, alternative, to) >= Int(hits < to)
+  claim included_ways(urn, hits, alternative, to) >= Int(hits < to)
 
-  if to > 0 { counted_ways_are_positive(urn, hits, alternative, to - 1) }
+  if to > 0 { included_ways_are_positive(urn, hits, alternative, to - 1) }
 }
 
 proof fn Table.p_value_of_draw(
@@ -93,16 +94,16 @@ proof fn Table.p_value_of_draw(
   p: Probability,
 ) {
   require @is_draw(urn, hits)
-  require p.is_fraction(counted_ways(urn, hits, alternative, urn.drawn + 1), urn.all_ways())
+  require p.is_fraction(included_ways(urn, hits, alternative, urn.drawn + 1), urn.all_ways())
 
   claim @has_p_value(alternative, p), p.numerator.value() > 0
 
   @sums_are_ways(urn, hits, alternative, urn.drawn + 1)
-  counted_ways_are_positive(urn, hits, alternative, urn.drawn + 1)
+  included_ways_are_positive(urn, hits, alternative, urn.drawn + 1)
 }
 
 // If a draw's hits are `b` or `c`, its mirror's are `a` or `d`, and the sums are the same.
-proof fn counted_ways_mirror(urn: Urn, hits: Int) {
+proof fn included_ways_mirror(urn: Urn, hits: Int) {
   require urn.is_roomy(), 0 <= hits <= urn.drawn
 
   spec mirror = urn.mirrored()
