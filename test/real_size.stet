@@ -3,6 +3,7 @@
 import codec
 import fisher { Alternative, Probability, Table }
 import sha256 { Sha256 }
+import ./checking { check }
 
 // A list of 1,000 genes from 20,000, against 20,000 categories of 10 to 1,970 genes.
 fn category_tables() -> List<Table> {
@@ -26,10 +27,6 @@ fn check_batch(alternative: Alternative, passing: Int, digest: Str) {
 
 fn check_table(a: Size, b: Size, c: Size, d: Size, expected: Str) {
   check(Table { a, b, c, d }.p_value().scientific(12), expected)
-}
-
-fn check(found: Str, expected: Str) {
-  if found != expected { panic("found {found}, but expected {expected}") }
 }
 
 fn main() {

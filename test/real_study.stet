@@ -4,6 +4,7 @@
 import codec
 import fisher { Probability, Study, Table }
 import sha256 { Sha256 }
+import ./checking { check }
 
 // Some names are repeated, and those from g20000 up weren't measured. One category in ten keeps to
 // the first 3,000 genes, as half of the list does.
@@ -50,10 +51,6 @@ fn check_study<E>(run: fn() -> Study fails E, counts: Str, digest: Str) {
   check("{study.rows.count(row => row.passes)} of {study.rows.size} pass", counts)
   check(codec.hex(hash.digest()), digest)
   Console.print("{counts}, in {took}")
-}
-
-fn check(found: Str, expected: Str) {
-  if found != expected { panic("found {found}, but expected {expected}") }
 }
 
 fn main() {
