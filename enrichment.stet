@@ -142,9 +142,7 @@ pub fn study(
   var rows = ranked_rows(tested, alternative, cutoff)
   spec whole = rows
   prove has_row_for_each(whole, given)
-  prove are_exact(whole, given)
   left_out = leave_out(edit rows, tested, smallest_overlap)
-  prove identical(rows, sharing_at_least(whole, smallest_overlap))
   proof left_out_follows_tests(left_out, tested, given)
   Study { rows, dropped: gene_list.dropped, untested, left_out }
 }

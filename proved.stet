@@ -121,6 +121,7 @@ pub proof fn the_list_picks_no_tests(given: StudyInputs, other_list: [Str]) {
     }
   }
 
+  // Each study has a row for every category that it tests.
   nothing_is_left_out_unasked(given)
   nothing_is_left_out_unasked(relisted)
   if whole_study_of(given) returns a {

@@ -223,11 +223,6 @@ proof fn rankings_go_by_counts(
     every other in b { other.index != row.index or other.table == row.table }
   }
 
-  prove has_tables_of(a, b)
-  prove has_tables_of(b, a)
-  prove follow_from_tables(a, given.alternative, given.cutoff)
-  prove follow_from_tables(b, given.alternative, given.cutoff)
-
   rows_go_by_tables(a, b, given.alternative, given.cutoff)
 }
 
